@@ -1,0 +1,61 @@
+// Where a ball is, at any time after it's struck.
+//
+// The planet pulls like elastic, in proportion to distance, so a straight shot flies an ellipse
+// with the planet at its centre. Sidespin pushes a ball sideways in proportion to its speed, and
+// lifts it a little against that pull, which swings the whole ellipse round at a steady rate. That
+// has an exact solution, so nothing is integrated and no error builds up.
+//
+// Lengths are in millimetres from the planet's centre, with y pointing down as it does in SVG.
+import math { pi }
+import vectors { Vec2, vec2 }
+
+pub const ticks_per_second = 100
+
+// Every ball comes back to skim the planet once a minute, whatever the shot. We call that a pass.
+pub const pass_ticks = 60 * ticks_per_second
+
+// How far the top of the tee is from the planet's centre. No ball comes lower than this.
+pub const tee_height = 120.0
+pub const ball_radius = 3.5
+
+// A time or a duration, in hundredths of a second.
+pub type Ticks = Int where it >= 0
+
+// A direction from the planet's centre, in hundredths of a degree clockwise from the top.
+pub type Bearing = Int where 0 <= it < 36_000
+
+// How many degrees the spin adds to the half turn of each pass. A hook is negative, and a slice is
+// positive. A hook of 180 would cancel the half turn, so that the ball never got round her.
+pub type Bend = Int where -179 <= it <= 180
+
+// How far from the planet's centre a ball gets. It has to clear the tee and stay on the paper.
+pub type Reach = Int where 130 <= it <= 480
+
+// `aim` is the bearing of the flight's first far point, which is the tip of its first petal.
+pub data Shot { aim: Bearing, bend: Bend, reach: Reach }
+
+pub fn bearing_of(hundredths: Int) -> Bearing { hundredths.floor_mod(36_000) }
+
+// The tee goes wherever it has to, for the shot to end up where it's aimed.
+pub fn Shot.tee(self) -> Bearing { bearing_of(@aim - (180 + @bend) * 50) }
+
+// How many passes the ball makes before it's back on the tee, and starts to retrace its cut.
+pub fn Shot.petals(self) -> Int {
+  claim 1 <= result <= 360
+  claim 360 % result == 0
+  claim (result * (180 + @bend)) % 360 == 0
+
+  360 / (180 + @bend).gcd(360)
+}
+
+// Where the ball is `age` after it was struck, with the view turned so that `up` is at the top.
+pub fn Shot.position(self, age: Ticks, up: Bearing = 0) -> Vec2<F64> {
+  // Whole passes are counted in integers, so a ball retraces its cut exactly, however old it is.
+  passes = (age / pass_ticks) % 360
+  last_skim = bearing_of(@tee() - up + passes * (180 + @bend) * 100)
+  part = F64(age % pass_ticks) / F64(pass_ticks)
+
+  on_ellipse = vec2(F64(@reach) * (pi * part).sin(), -tee_height * (pi * part).cos())
+  turn = (F64(last_skim) / 100.0 + F64(@bend) * part).to_radians()
+  on_ellipse.rotate(vec2(turn.cos(), turn.sin()))
+}
