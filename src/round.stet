@@ -1,0 +1,146 @@
+// A round in play: the balls in the air, the clock, and whether anything has hit her.
+import ./flight { Shot, Ticks, ticks_per_second }
+import ./golfer
+
+// She's on her feet for a second, and ducks as the ball leaves.
+pub const swing_ticks = ticks_per_second
+
+// How many sheets a ball cuts through.
+pub type Depth = Int where 1 <= it <= 10
+
+// The line that said "swing", and the lines that played the routines around it, innermost first.
+pub data Cue { line: Int, via: List<Int> = [] }
+
+pub data Swing { shot: Shot, depth: Depth, cue: Cue }
+pub data Ball { swing: Swing, struck_at: Ticks }
+
+// How near a ball came to her at one moment. `ball` is its index, and `gap` is in micrometres.
+pub data Approach { ball: Size, tick: Ticks, gap: Int }
+
+// The ball that hit her, and the swing that she never finished.
+pub data Hit { ball: Size, during: Swing }
+
+pub type Round {
+  pub readonly balls: List<Ball> = [],
+  pub readonly clock: Ticks = 0,
+  pub readonly shave: Approach? = none,
+  pub readonly hit: Hit? = none,
+}
+  claim every ball in @balls { ball.struck_at <= @clock }
+
+  // In the swings that she has finished, nothing touched her or came closer than the closest shave.
+  claim (@shave is none) == (@balls.size < 2)
+  claim if @shave is some(shave) { shave.gap > 0 and kept_away(@balls, shave.gap) }
+
+  // If she's been hit, the clock has stopped with that ball touching her.
+  claim if @hit is some(hit) {
+    hit.ball < @balls.size and gap(@balls[hit.ball], hit.during.shot, @clock) <= 0
+  }
+
+// The space between her and a ball at `tick`, if she's on her feet to play `shot`.
+fn gap(ball: Ball, shot: Shot, tick: Int) -> Int {
+  golfer.clearance(ball.swing.shot.position(tick - ball.struck_at, up: golfer.stance(shot)))
+}
+
+// Whether every ball stays at least `margin` from her, from `start` up to `end`.
+spec fn stays_away(balls: [Ball], shot: Shot, start: Int, end: Int, margin: Int) -> Bool {
+  every tick in start..end {
+    every ball in balls { gap(ball, shot, tick) >= margin }
+  }
+}
+
+// The same, for the whole of a swing.
+spec fn is_clear(balls: [Ball], shot: Shot, start: Int, margin: Int) -> Bool {
+  stays_away(balls, shot, start, start + swing_ticks, margin)
+}
+
+// Whether she played each of these balls with all the earlier ones at least `margin` from her.
+spec fn kept_away(balls: [Ball], margin: Int) -> Bool {
+  every later in 0..balls.size {
+    every earlier in 0..later {
+      every tick in balls[later].struck_at - swing_ticks..balls[later].struck_at {
+        gap(balls[earlier], balls[later].swing.shot, tick) >= margin
+      }
+    }
+  }
+}
+
+// The first touch in a swing that begins at `start`, or if there's none, the nearest miss.
+fn nearest_approach(balls: [Ball], shot: Shot, start: Ticks) -> Approach? {
+  claim (result is none) == balls.is_empty()
+  claim if result is some(near) {
+    near.ball < balls.size
+      and start <= near.tick < start + swing_ticks
+      and near.gap == gap(balls[near.ball], shot, near.tick)
+  }
+
+  claim if result is some(near) {
+    if near.gap > 0 {
+      is_clear(balls, shot, start, near.gap)
+    } else {
+      stays_away(balls, shot, start, near.tick, 1)
+    }
+  }
+
+  end = start + swing_ticks
+  first = balls.first() else return none
+  var nearest = Approach { ball: 0, tick: start, gap: gap(first, shot, start) }
+  if nearest.gap <= 0 { return nearest }
+  for tick in start..end {
+    invariant stays_away(balls, shot, start, tick, nearest.gap)
+
+    for index, ball in balls {
+      invariant stays_away(balls, shot, start, tick, nearest.gap)
+      invariant every seen in balls[..index] { gap(seen, shot, tick) >= nearest.gap }
+
+      space = gap(ball, shot, tick)
+      if space < nearest.gap { nearest = Approach { ball: index, tick, gap: space } }
+      if space <= 0 { return nearest }
+    }
+  }
+
+  nearest
+}
+
+pub fn Round.new() -> Round { Round {} }
+
+pub fn Round.wait(edit self, ticks: Ticks) {
+  require @hit is none
+
+  @clock += ticks
+}
+
+pub fn Round.swing(edit self, swing: Swing) {
+  require @hit is none
+
+  // She's hit exactly when a ball would touch her, and the clock stops at the first touch.
+  claim (@hit is none) == is_clear(old @balls, swing.shot, old @clock, 1)
+  claim stays_away(old @balls, swing.shot, old @clock, @clock, 1)
+  claim if @hit is some(hit) {
+    hit.during == swing and @balls == old @balls
+  } else {
+    @clock == old @clock + swing_ticks
+      and @balls == old @balls + [Ball { swing, struck_at: @clock }]
+  }
+
+  // A new closest shave is a real moment of this swing.
+  claim if @shave != old @shave {
+    @shave is some(shave)
+      and shave.ball < @balls.size
+      and old @clock <= shave.tick < @clock
+      and shave.gap == gap(@balls[shave.ball], swing.shot, shave.tick)
+  }
+
+  if nearest_approach(@balls, swing.shot, @clock) is some(near) {
+    if near.gap <= 0 {
+      @clock = near.tick
+      @hit = Hit { ball: near.ball, during: swing }
+      return
+    }
+
+    if @shave is not some(closest) or near.gap < closest.gap { @shave = near }
+  }
+
+  @clock += swing_ticks
+  @balls.push(Ball { swing, struck_at: @clock })
+}
