@@ -1,5 +1,5 @@
 // A round in play: the balls in the air, the clock, and whether anything has hit her.
-import ./flight { Shot, Ticks, ticks_per_second }
+import ./flight { Shot, Ticks, pass_ticks, ticks_per_second }
 import ./golfer
 
 // She's on her feet for a second, and ducks as the ball leaves.
@@ -143,4 +143,53 @@ pub fn Round.swing(edit self, swing: Swing) {
 
   @clock += swing_ticks
   @balls.push(Ball { swing, struck_at: @clock })
+}
+
+// After this many seconds, every ball is back where it is now. It's at most six hours, since every
+// count of petals divides 360.
+fn Round.seconds_to_repeat(self) -> Int {
+  var passes = 1
+  for ball in @balls {
+    petals = ball.swing.shot.petals()
+    passes *= petals / petals.gcd(passes)
+  }
+
+  passes * pass_ticks / ticks_per_second
+}
+
+// Waits for as few whole seconds as will make it safe to play `shot`. Returns false if no such wait
+// ever would.
+pub fn Round.wait_for_gap(edit self, shot: Shot) -> Bool {
+  require @hit is none
+
+  claim @balls == old @balls and @hit is none
+  claim if result { is_clear(@balls, shot, @clock, 1) } else { @clock == old @clock }
+
+  for seconds in 0..@seconds_to_repeat() {
+    start = @clock + seconds * ticks_per_second
+    if nearest_approach(@balls, shot, start) is not some(near) or near.gap > 0 {
+      @clock = start
+      return true
+    }
+  }
+
+  false
+}
+
+// She takes her time over the last putt, until every ball has closed its figure. If she's been hit,
+// the clock stays stopped.
+pub fn Round.finish(edit self) {
+  claim @balls == old @balls and @hit == old @hit and @shave == old @shave
+  claim if @hit is not none {
+    @clock == old @clock
+  } else {
+    every ball in @balls {
+      @clock - ball.struck_at >= ball.swing.shot.petals() * pass_ticks
+    }
+  }
+
+  if @hit is not none { return }
+  for ball in @balls {
+    @clock = max(@clock, ball.struck_at + ball.swing.shot.petals() * pass_ticks)
+  }
 }

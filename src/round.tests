@@ -48,3 +48,63 @@ test "a wider miss doesn't replace the closest shave" {
   round.swing(swing_at(0))
   expect round.balls.size == 3 and round.shave == closest
 }
+
+test "a gap is safe, and no earlier second was" (swings: List<Swing>) {
+  var round = Round.new()
+  for swing in swings.first_items(6) {
+    before = round
+    if not round.wait_for_gap(swing.shot) { return }
+    for sooner in 0..round.clock - before.clock by 100 {
+      var hasty = copy before
+      hasty.wait(sooner)
+      hasty.swing(swing)
+      expect hasty.hit is not none
+    }
+
+    round.swing(swing)
+    expect round.hit is none
+  }
+}
+
+test "the caddie waits for a ball to pass" {
+  var round = Round.new()
+  round.swing(swing_at(0))
+  round.wait(11_500)
+  expect round.wait_for_gap(swing_at(0).shot)
+  expect round.clock == 11_900
+}
+
+test "the sky repeats when every ball's petals come round together" {
+  var round = Round.new()
+  for bend in [-90, -108, -120] {
+    swing = Swing { ..swing_at(0), shot: Shot { aim: 0, bend, reach: 300 } }
+    expect round.wait_for_gap(swing.shot)
+    round.swing(swing)
+  }
+
+  expect round.seconds_to_repeat() == 60 * 60  // 4, 5 and 6 petals
+}
+
+// She has to move and to vary her shots, or the gap that she last swung in comes round again.
+test "low balls fill the sky, and then there's no gap" {
+  var round = Round.new()
+  var swing = Swing { ..swing_at(0), shot: Shot { aim: 0, bend: 0, reach: 130 } }
+  while round.wait_for_gap(swing.shot) {
+    expect round.balls.size < 200
+    round.swing(swing)
+    swing.shot.aim = flight.bearing_of(swing.shot.aim - 1100)
+    swing.shot.bend = if swing.shot.bend == 0 { 180 } else { 0 }
+  }
+
+  round.wait(100 * each(0, 1, 77, 100_000))
+  round.swing(swing)
+  expect round.hit is not none
+}
+
+test "the last putt waits for the last figure to close, unless she's been hit" {
+  var safe = two_swings(500), struck = two_swings(11_500)
+  safe.finish()
+  struck.finish()
+  expect safe.clock == 700 + 12_000
+  expect struck.clock == two_swings(11_500).clock
+}
