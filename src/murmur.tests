@@ -1,0 +1,33 @@
+fn heard(source: Str) -> List<Text> {
+  phrases(source).map(phrase => "{phrase.line} {phrase.words.join("|")}")
+}
+
+expect heard("Take the Driver, aim at 22.5 and swing.")
+  == ["1 take|driver", "1 aim|22.5", "1 swing"]
+
+expect heard("\u{feff}nice and easy now\r\n\r\n\twait for a gap!") == ["3 wait|gap"]
+expect heard("wait 3. swing-- don't look up, \"ever") == ["1 wait|3", "1 swing"]
+expect heard("That’s it") == ["1 that's"]
+
+expect heard("call it \"The End -- Café, 2\" then swing")
+  == ["1 call|\"The End -- Café, 2", "1 swing"]
+
+expect phrases("\ncall it \"oops") fails Mistake { line: 2, message: "this quote is never closed" }
+
+test "any text is split, or has an open quote" (source: Text) {
+  _ = phrases(source) catch mistake {
+    expect source.contains("\"") and mistake.message == "this quote is never closed"
+  }
+}
+
+const sample = Phrase { line: 1, words: [] }
+
+expect ["30", "22.5", "0.07", ".5"].map(word => sample.hundredths(word)) == [3000, 2250, 7, 50]
+expect sample.whole_number("12") == 12
+expect sample.whole_number("1.5") fails Mistake { .. }
+
+test "what isn't a number that fits is refused" {
+  expect sample.hundredths(
+    each("-3", "+3", "1.234", "1.2.3", "ten", "1.é", "99999999999999999")
+  ) fails Mistake { .. }
+}
