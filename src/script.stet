@@ -1,0 +1,147 @@
+// Reads the text of a round into the steps that it asks for.
+import ./clubs { Club }
+import ./flight { Bearing, Ticks, bearing_of }
+import ./murmur { Phrase }
+
+// A setting is given outright, or as a change from what it was.
+pub type Amount = exactly(Int) | changed_by(Int)
+
+pub type Action =
+  | aim_at(Bearing)
+  | turn(Bearing)  // clockwise
+  | pick(Club)
+  | change_club(deeper_by: Int)
+  | bend(Amount)
+  | reach(Amount)
+  | swing
+  | wait(Ticks)
+  | wait_for_gap
+  | repeat(times: Int, steps: List<Step>)
+  | play(routine: Size)
+
+pub data Step { line: Int, action: Action }
+
+// A routine can only play those before it, so every round comes to an end.
+pub data Script { steps: List<Step> = [], routines: List<List<Step>> = [] }
+
+// How deep repeats and routines may nest. It's only there so that the stack can't overflow.
+pub const max_nesting = 1000
+pub const too_deep = "this is nested too deeply for me to follow"
+
+type Parser {
+  phrases: [Phrase],
+  next: Size = 0,
+  script: Script = Script {},
+  routine_numbers: Map<Text, Size> = Map(),
+}
+
+pub fn parse(source: Str) -> Script {
+  phrases = murmur.phrases(source)
+  var parser = Parser { phrases }
+  while parser.take_phrase() is some(phrase) {
+    match phrase.words {
+      ["remember", ..] => parser.remember(phrase)
+      else => {
+        step = parser.step(phrase, 0)
+        parser.script.steps.push(step)
+      }
+    }
+  }
+
+  parser.script
+}
+
+fn Parser.take_phrase(edit self) -> Phrase? {
+  phrase = try @phrases.get(@next)
+  @next += 1
+  phrase
+}
+
+fn Parser.remember(edit self, phrase: Phrase) {
+  name = phrase.words[1..].join(" ")
+  if name.is_empty() {
+    fail phrase.mistake("a routine needs a name, as in \"remember the petal\"")
+  }
+
+  if phrase.words is [.., _, _, "times"] {
+    fail phrase.mistake("a routine's name can't end in \"times\", or I'd take it for a repeat")
+  }
+
+  if @routine_numbers.has(name) {
+    fail phrase.mistake("I already know a routine called \"{name}\"")
+  }
+
+  steps = @block(phrase, 1)
+  @routine_numbers[name] = @script.routines.size
+  @script.routines.push(steps)
+}
+
+// Reads the steps after `opener`, up to its "that's it".
+fn Parser.block(edit self, opener: Phrase, nesting: Int) -> List<Step> {
+  if nesting > max_nesting { fail opener.mistake(too_deep) }
+  var steps = List<Step>()
+  while @take_phrase() is some(phrase) {
+    if phrase.words is ["that's"] { return steps }
+    steps.push(@step(phrase, nesting))
+  }
+
+  fail opener.mistake("this never gets its \"that's it\"")
+}
+
+fn Parser.step(edit self, phrase: Phrase, nesting: Int) -> Step {
+  line = phrase.line
+  [.., count, "times"] = phrase.words else return Step { line, action: @action(phrase) }
+
+  times = phrase.whole_number(count)
+  repeated = Phrase { line, words: phrase.words[..phrase.words.size - 2] }
+  steps: List<Step> = if repeated.words.is_empty() {
+    @block(phrase, nesting + 1)
+  } else {
+    [Step { line, action: @action(repeated) }]
+  }
+
+  Step { line, action: :repeat(times, steps) }
+}
+
+fn Parser.action(self, phrase: Phrase) -> Action {
+  match phrase.words {
+    ["aim", "right", degrees] => :turn(bearing_of(phrase.hundredths(degrees)))
+    ["aim", "left", degrees] => :turn(bearing_of(-phrase.hundredths(degrees)))
+    ["aim", degrees] => :aim_at(bearing_of(phrase.hundredths(degrees)))
+    ["take", ..] => :pick(club(phrase))
+    ["club", "down"] => :change_club(1)
+    ["club", "up"] => :change_club(-1)
+    ["keep", "straight"] => :bend(:exactly(0))
+    ["hook", ..] => :bend(amount(phrase, sign: -1))
+    ["slice", ..] => :bend(amount(phrase, sign: 1))
+    ["give", ..] => :reach(amount(phrase, sign: 1))
+    ["swing"] => :swing
+    ["wait", "gap"] => :wait_for_gap
+    ["wait", seconds] => :wait(phrase.hundredths(seconds))
+    ["play", ..] => :play(@routine_number(phrase))
+    ["remember", ..] => fail phrase.mistake("this can't go inside a routine or a repeat")
+    ["that's"] => fail phrase.mistake("there's nothing for this \"that's it\" to end")
+    else => fail phrase.mistake("I don't know what \"{phrase.words.join(" ")}\" means")
+  }
+}
+
+fn Parser.routine_number(self, phrase: Phrase) -> Size {
+  name = phrase.words[1..].join(" ")
+  @routine_numbers.get(name)
+    else fail phrase.mistake("I don't know a routine called \"{name}\" yet")
+}
+
+fn club(phrase: Phrase) -> Club {
+  title = phrase.words[1..].join(" ").replace("-", " ")
+  clubs.called(title)
+    else fail phrase.mistake("there's no \"{title}\": take the driver, a 2 to 9 iron or the wedge")
+}
+
+fn amount(phrase: Phrase, sign: Int) -> Amount {
+  match phrase.words {
+    [_, number] => :exactly(sign * phrase.whole_number(number))
+    [_, number, "more"] => :changed_by(sign * phrase.whole_number(number))
+    [_, number, "less"] => :changed_by(-sign * phrase.whole_number(number))
+    else => fail phrase.mistake("say how much, as in \"150\", \"10 more\" or \"10 less\"")
+  }
+}

@@ -1,0 +1,55 @@
+import ./murmur { Mistake }
+
+fn actions(source: Str) -> List<Action> { parse(source).steps.map(step => step.action) }
+
+// The line and the message of what's wrong with `source`.
+fn complaint(source: Str) -> Text {
+  _ = parse(source) catch mistake { return "{mistake.line}: {mistake.message}" }
+  "none"
+}
+
+expect actions("aim at 382.5, aim right 30, aim left 30")
+  == [:aim_at(2250), :turn(3000), :turn(33_000)]
+
+expect actions("take the 7-iron, take a 2 iron, club down, club up")
+  == [:pick(:iron_7), :pick(:iron_2), :change_club(1), :change_club(-1)]
+
+expect actions("hook it 60, slice it 20, keep it straight")
+  == [:bend(:exactly(-60)), :bend(:exactly(20)), :bend(:exactly(0))]
+
+expect actions("hook it 5 more, hook it 5 less, slice it 5 more")
+  == [:bend(:changed_by(-5)), :bend(:changed_by(5)), :bend(:changed_by(5))]
+
+expect actions("give it 300, give it 20 less") == [:reach(:exactly(300)), :reach(:changed_by(-20))]
+expect actions("wait 1.5 seconds, wait for a gap, and swing") == [:wait(150), :wait_for_gap, :swing]
+
+test "a repeat is a block, or the end of a phrase" {
+  expect actions("3 times:\nswing\nthat's it") == [:repeat(3, [Step { line: 2, action: :swing }])]
+  expect actions("swing 3 times") == [:repeat(3, [Step { line: 1, action: :swing }])]
+}
+
+test "a routine is played by its name" {
+  script = parse("remember the long petal:\nswing\nthat's it\nplay a Long Petal")
+  expect script.routines == [[Step { line: 2, action: :swing }]]
+  expect script.steps == [Step { line: 4, action: :play(0) }]
+}
+
+test "a mistake names its line" {
+  expect complaint("swing\nyell fore") == "2: I don't know what \"yell fore\" means"
+  expect complaint("take the putter").starts_with("1: there's no \"putter\"")
+  expect complaint("hook it").starts_with("1: say how much")
+  expect complaint("wait -1").starts_with("1: expected a number")
+  expect complaint("1.5 times, that's it").starts_with("1: expected a whole number")
+  expect complaint("\n2 times\nswing") == "2: this never gets its \"that's it\""
+  expect complaint("that's it") == "1: there's nothing for this \"that's it\" to end"
+  expect complaint("2 times\nremember x") == "2: this can't go inside a routine or a repeat"
+  expect complaint("remember it").starts_with("1: a routine needs a name")
+  expect complaint("remember the good old times").starts_with("1: a routine's name can't")
+  expect complaint("remember x, that's it\nremember x")
+    == "2: I already know a routine called \"x\""
+  expect complaint("2 times\n".repeat(5000)) == "1001: {too_deep}"
+}
+
+test "a routine can't play itself" {
+  expect complaint("remember x\nplay x\nthat's it") == "2: I don't know a routine called \"x\" yet"
+}
