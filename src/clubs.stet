@@ -16,12 +16,11 @@ pub table Club | title: Str | depth: Depth {
 
 pub fn called(title: Str) -> Club? { Club.all.first_where(club => club.title == title) }
 
-// The club that cuts `sheets` deeper than this one, if there is one.
-pub fn Club.deeper_by(self, sheets: Int) -> Club? {
-  Club.all.first_where(club => club.depth == @depth + sheets)
+pub fn cutting(depth: Depth) -> Club {
+  claim result.depth == depth
+
+  Club.all[depth - 1]
 }
 
 expect called("7 iron") == :iron_7
 expect called("putter") is none
-expect Club.iron_9.deeper_by(1) == :wedge
-expect Club.driver.deeper_by(-1) is none
