@@ -1,5 +1,3 @@
-import ./murmur { Mistake }
-
 fn actions(source: Str) -> List<Action> { parse(source).steps.map(step => step.action) }
 
 // The line and the message of what's wrong with `source`.
