@@ -1,0 +1,138 @@
+// Finds what drops out of a sheet of paper: everything that its cuts part from its edge.
+//
+// We walk round the outside of the cuts, always taking the leftmost way on, as in a maze. That only
+// visits the crossings at the edge of a hole, and none of the many inside it.
+import ./geometry { Corner, Point, Segment }
+
+// The side of a square in the index of segments. It only affects speed.
+const cell_size = 512
+
+type Piece { segment: Segment, cut: Size }
+
+pub type Sheet {
+  leftmost: List<Point> = [],  // of each cut
+  pieces: List<Piece> = [],
+  cells: Map<(Int, Int), List<Size>> = Map(),
+}
+
+// One stretch of a walk, which leaves `start` along `segment`.
+type Leg { start: Corner, segment: Segment }
+
+pub fn Sheet.new() -> Sheet { Sheet {} }
+
+pub fn Sheet.cut(edit self, path: [Point]) {
+  if path.all(point => point == path[0]) { return }
+
+  for at in 1..path.size {
+    segment = Segment { from: path[at - 1], to: path[at] }
+    if segment.from == segment.to { continue }
+    for_each_cell(segment, cell => @cells.get_or_insert(cell, []).push(@pieces.size))
+    @pieces.push(Piece { segment, cut: @leftmost.size })
+  }
+
+  @leftmost.push(path.min_by(point => (point.x, point.y)) else panic("the path isn't empty"))
+}
+
+// The outline of each hole, clockwise. Holes don't touch, and none is inside another. Where a cut
+// encloses nothing, the outline runs out along it and back, as a slit.
+pub fn Sheet.holes(self) -> List<List<Point>> {
+  var outlines = List<List<Point>>(), is_done = List.filled(@leftmost.size, false)
+
+  // Going from left to right means that each walk starts outside everything that's left.
+  order = List
+    .filled_by(@leftmost.size, cut => cut)
+    .sorted_by(cut => (@leftmost[cut].x, @leftmost[cut].y))
+  for first in order {
+    if is_done[first] { continue }
+    legs = @walk_round(@leftmost[first], edit is_done)
+    for cut, point in @leftmost { is_done[cut] = is_done[cut] or encloses(legs, point) }
+    outlines.push(legs.map(leg => leg.start.nearest_point()))
+  }
+
+  outlines
+}
+
+// Walks round the cuts whose leftmost point is `start`, and marks each cut that it meets.
+fn Sheet.walk_round(self, start: Point, edit is_met: [Bool]) -> List<Leg> {
+  eastward = Segment { from: Point { x: 0, y: 0 }, to: Point { x: 1, y: 0 } }
+  around_start = @pieces_near(Segment { from: start, to: start })
+  first = leftmost_way(around_start, start.corner(), eastward, edit is_met)
+
+  var legs = List<Leg>(), leg = first
+  loop {
+    legs.push(leg)
+    near = @pieces_near(leg.segment)
+    leg = leftmost_way(near, next_corner(near, leg), leg.segment, edit is_met)
+    if leg.start.is_at(start) and leg.segment.heads_with(first.segment) { return legs }
+  }
+}
+
+// Includes every piece that touches `segment`, perhaps more than once.
+fn Sheet.pieces_near(self, segment: Segment) -> List<Piece> {
+  var near = List<Piece>()
+  for_each_cell(segment, cell => {
+    if @cells.get(cell) is some(indexes) {
+      for index in indexes { near.push(@pieces[index]) }
+    }
+  })
+
+  near
+}
+
+fn for_each_cell(segment: Segment, visit: fn((Int, Int))) {
+  (from, to) = (segment.from, segment.to)
+  for x in min(from.x, to.x).floor_div(cell_size)..=max(from.x, to.x).floor_div(cell_size) {
+    for y in min(from.y, to.y).floor_div(cell_size)..=max(from.y, to.y).floor_div(cell_size) {
+      visit((x, y))
+    }
+  }
+}
+
+// The first place after the start of `leg` where another piece meets it, or else its end.
+fn next_corner(near: [Piece], leg: Leg) -> Corner {
+  along = leg.segment
+  var next = along.to.corner()
+  for piece in near {
+    // A piece that lies along the leg meets it at each of its own ends.
+    crossing = along.crossing(piece.segment)
+    for end in [piece.segment.from, piece.segment.to] {
+      corner = crossing else end.corner()
+      if along.side(corner) == 0
+          and along.is_before(leg.start, corner)
+          and along.is_before(corner, next) {
+        next = corner
+      }
+    }
+  }
+
+  next
+}
+
+fn leftmost_way(near: [Piece], corner: Corner, arrival: Segment, edit is_met: [Bool]) -> Leg {
+  var best: Segment? = none
+  for piece in near {
+    if not piece.segment.has(corner) { continue }
+    is_met[piece.cut] = true
+    for way in [piece.segment, piece.segment.reversed()] {
+      if corner.is_at(way.to) { continue }
+      if best is not some(other) or arrival.is_further_left(way, other) { best = way }
+    }
+  }
+
+  Leg { start: corner, segment: best else panic("every corner is on a cut") }
+}
+
+// Whether a walk goes round `point`, which isn't on it. This counts the legs due east of the point.
+fn encloses(legs: [Leg], point: Point) -> Bool {
+  var is_inside = false
+  for at, leg in legs {
+    end = legs[(at + 1) % legs.size].start
+    (starts_below, ends_below) =
+      (leg.start.y > point.y * leg.start.scale, end.y > point.y * end.scale)
+    if starts_below != ends_below and (leg.segment.side(point.corner()) > 0) == ends_below {
+      is_inside = not is_inside
+    }
+  }
+
+  is_inside
+}
