@@ -1,0 +1,50 @@
+// The stack of paper, and what a round has done to it.
+import ./flight { Shot, Ticks, pass_ticks }
+import ./geometry { Point }
+import ./round { Round }
+import ./sheet { Sheet }
+
+// One more than the deepest club cuts, so there's always a sheet left to show.
+pub const sheet_count = 11
+
+// A cut is drawn straight between points half a second apart, which keeps it within 0.12 mm of the
+// flight.
+const ticks_per_segment = 50
+
+pub data Layer {
+  holes: List<List<Point>>,
+  scores: List<List<Point>>,  // left by balls that cut every sheet above this one, but not this
+}
+
+// From the top sheet down.
+pub fn layers(played: Round) -> List<Layer> {
+  // A sheet has every cut that the one below it has, so we work upwards and keep adding to one.
+  var from_bottom = List<Layer>(), paper = Sheet.new()
+  for sheets_above in reverse 0..sheet_count {
+    holes = paper.holes()
+    scores = played.balls
+      .filter(ball => ball.swing.depth == sheets_above)
+      .map(ball => cut_path(ball.swing.shot, played.clock - ball.struck_at))
+    for path in scores { paper.cut(path) }
+    from_bottom.push(Layer { holes, scores })
+  }
+
+  from_bottom.reversed()
+}
+
+fn cut_path(shot: Shot, flown: Ticks) -> List<Point> {
+  end = min(flown, shot.petals() * pass_ticks)
+  var path = List<Point>()
+  for age in 0..end by ticks_per_segment { path.push(point_at(shot, age)) }
+  path.push(point_at(shot, end))
+  path
+}
+
+fn point_at(shot: Shot, age: Ticks) -> Point {
+  place = shot.position(age)
+  Point { x: coordinate(place.x), y: coordinate(place.y) }
+}
+
+fn coordinate(millimetres: F64) -> geometry.Coordinate {
+  (millimetres * 100.0).round().to_int(-50_000, 50_000) else panic("a ball is always on the paper")
+}

@@ -1,0 +1,97 @@
+import vectors { Vec2, vec2 }
+import ./caddie
+import ./script
+
+fn layers_of(source: Str) -> List<Layer> { layers(caddie.play(script.parse(source))) }
+
+fn millimetres(point: Point) -> Vec2<F64> { vec2(F64(point.x), F64(point.y)) / 100.0 }
+
+// In square millimetres.
+fn area(outline: [Point]) -> F64 {
+  var twice = 0.0
+  for at, point in outline {
+    twice += millimetres(point).cross(millimetres(outline[(at + 1) % outline.size]))
+  }
+
+  twice / 2.0
+}
+
+// How many sheets are missing at a place, in millimetres.
+fn depth_at(stack: [Layer], x: F64, y: F64) -> Int {
+  stack.count(layer => layer.holes.any(hole => winding(hole, vec2(x, y)) != 0))
+}
+
+fn winding(outline: [Point], place: Vec2<F64>) -> Int {
+  var turns = 0
+  for at, point in outline {
+    (from, to) = (millimetres(point) - place, millimetres(outline[(at + 1) % outline.size]) - place)
+    if from.y <= 0.0 and to.y > 0.0 and from.cross(to) > 0.0 { turns += 1 }
+    if to.y <= 0.0 and from.y > 0.0 and from.cross(to) < 0.0 { turns -= 1 }
+  }
+
+  turns
+}
+
+test "a cut stays within 0.12 mm of the flight, until the ball stops or closes it" (
+  shot: Shot,
+  flown: u16,
+) {
+  path = cut_path(shot, flown)
+  end = min(Int(flown), shot.petals() * 6000)
+  expect path.size == end.ceil_div(50) + 1
+  expect (millimetres(path[path.size - 1]) - shot.position(end)).length() < 0.01
+  for at in 0..end / 50 {
+    middle = (millimetres(path[at]) + millimetres(path[at + 1])) / 2.0
+    expect (middle - shot.position(at * 50 + 25)).length() < 0.12
+  }
+}
+
+test "a straight shot drops an ellipse out of as many sheets as its club says" {
+  (club, depth) = each(("driver", 1), ("4 iron", 4), ("wedge", 10))
+  for sheets_above, layer in layers_of("take the {club}, give it 300, swing") {
+    expect layer.scores.size == if sheets_above == depth { 1 } else { 0 }
+    expect layer.holes.size == if sheets_above < depth { 1 } else { 0 }
+    for hole in layer.holes { expect area(hole).is_near(3.14159 * 300.0 * 120.0, 30.0) }
+  }
+}
+
+test "where shapes overlap, the deeper club decides" {
+  stack = layers_of("take the 3 iron, swing, take the 7 iron, aim at 90, wait for a gap, swing")
+  expect depth_at(stack, 0.0, -350.0) == 3
+  expect depth_at(stack, 350.0, 0.0) == 7
+  expect depth_at(stack, 0.0, 0.0) == 7
+  expect depth_at(stack, 300.0, 300.0) == 0
+}
+
+test "a pocket between two balls' petals drops out of the sheets that both cut" {
+  first = "hook it 120, give it 480, take the 5 iron, swing\n"
+  second = "aim at 25, take the 2 iron, wait for a gap, swing\n"
+
+  // This is at a bearing of 12.5 degrees, where both petals are still too narrow to reach it.
+  (x, y) = (42.2, -190.4)
+  expect depth_at(layers_of(first), x, y) == 0
+  expect depth_at(layers_of("hook it 120, give it 480, {second}"), x, y) == 0
+  expect depth_at(layers_of(first + second), x, y) == 2
+}
+
+test "a frozen round has only the cuts made so far" {
+  stack = layers_of("swing, wait 116, swing")
+  expect stack[1].scores.size == 1
+  expect stack[0].holes.size == 1 and area(stack[0].holes[0]).abs() < 1e-6
+}
+
+test "whatever a ball goes round is missing from its sheets" (shots: List<Shot>, x: i8, y: i8) {
+  var source = ""
+  for at, shot in shots.first_items(4) {
+    source.add("take the {at + 2} iron, aim at {shot.aim / 100}, give it {shot.reach}, ")
+    source.add("keep it straight, {if shot.bend < 0 { "hook" } else { "slice" }} it ")
+    source.add("{shot.bend.abs() / 30 * 30}, wait for a gap, swing\n")
+  }
+
+  (stack, place) = (layers_of(source), vec2(F64(x) * 3.1 + 0.123, F64(y) * 3.1 + 0.456))
+  for sheets_above, layer in stack {
+    if layer.scores.any(path => winding(path, place) != 0) {
+      expect depth_at(stack, place.x, place.y) >= sheets_above
+    }
+  }
+}
