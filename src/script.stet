@@ -2,6 +2,8 @@
 import ./clubs { Club }
 import ./flight { Bearing, Ticks, bearing_of }
 import ./murmur { Phrase }
+import ./papers { Colour, Pack, Papers }
+import ./stack
 
 // A setting is given outright, or as a change from what it was.
 pub type Amount = exactly(Int) | changed_by(Int)
@@ -22,7 +24,12 @@ pub type Action =
 pub data Step { line: Int, action: Action }
 
 // A routine can only play those before it, so every round comes to an end.
-pub data Script { steps: List<Step> = [], routines: List<List<Step>> = [] }
+pub data Script {
+  title: Text = "Drawing by Missing",
+  papers: Papers = Pack.cathedral.papers(),
+  steps: List<Step> = [],
+  routines: List<List<Step>> = [],
+}
 
 // How deep repeats and routines may nest. It's only there so that the stack can't overflow.
 pub const max_nesting = 1000
@@ -40,6 +47,8 @@ pub fn parse(source: Str) -> Script {
   var parser = Parser { phrases }
   while parser.take_phrase() is some(phrase) {
     match phrase.words {
+      ["call", ..] => parser.script.title = title(phrase)
+      ["papers", ..] => parser.script.papers = chosen_papers(phrase)
       ["remember", ..] => parser.remember(phrase)
       else => {
         step = parser.step(phrase, 0)
@@ -119,7 +128,8 @@ fn Parser.action(self, phrase: Phrase) -> Action {
     ["wait", "gap"] => :wait_for_gap
     ["wait", seconds] => :wait(phrase.hundredths(seconds))
     ["play", ..] => :play(@routine_number(phrase))
-    ["remember", ..] => fail phrase.mistake("this can't go inside a routine or a repeat")
+    ["call" | "papers" | "remember", ..] =>
+      fail phrase.mistake("this can't go inside a routine or a repeat")
     ["that's"] => fail phrase.mistake("there's nothing for this \"that's it\" to end")
     else => fail phrase.mistake("I don't know what \"{phrase.words.join(" ")}\" means")
   }
@@ -132,9 +142,9 @@ fn Parser.routine_number(self, phrase: Phrase) -> Size {
 }
 
 fn club(phrase: Phrase) -> Club {
-  title = phrase.words[1..].join(" ").replace("-", " ")
-  clubs.called(title)
-    else fail phrase.mistake("there's no \"{title}\": take the driver, a 2 to 9 iron or the wedge")
+  name = phrase.words[1..].join(" ").replace("-", " ")
+  clubs.called(name)
+    else fail phrase.mistake("there's no \"{name}\": take the driver, a 2 to 9 iron or the wedge")
 }
 
 fn amount(phrase: Phrase, sign: Int) -> Amount {
@@ -144,4 +154,34 @@ fn amount(phrase: Phrase, sign: Int) -> Amount {
     [_, number, "less"] => :changed_by(-sign * phrase.whole_number(number))
     else => fail phrase.mistake("say how much, as in \"150\", \"10 more\" or \"10 less\"")
   }
+}
+
+fn title(phrase: Phrase) -> Text {
+  if phrase.words is not [_, word] or word.strip_prefix("\"") is not some(quoted) {
+    fail phrase.mistake("a title goes in quotes, as in: call it \"Lily\"")
+  }
+
+  // XML has no way to write most of these.
+  if quoted.char_list().any(char => char < ' ' or char is '\u{fffe}' | '\u{ffff}') {
+    fail phrase.mistake("the title has a character that can't be printed")
+  }
+
+  quoted
+}
+
+fn chosen_papers(phrase: Phrase) -> Papers {
+  words = phrase.words[1..]
+  if words is [name] and Pack.from_name(name) is some(pack) { return pack.papers() }
+
+  colours = words.filter_map(word => Colour.parse(word))
+  if colours.is_empty() or colours.size < words.size {
+    packs = Pack.all.map(pack => pack.name).join(", ")
+    fail phrase.mistake("the papers are a pack ({packs}), or colours such as #c2204a")
+  }
+
+  if colours.size > stack.sheet_count {
+    fail phrase.mistake("the stack only has {stack.sheet_count} sheets")
+  }
+
+  colours
 }

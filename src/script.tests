@@ -51,3 +51,17 @@ test "a mistake names its line" {
 test "a routine can't play itself" {
   expect complaint("remember x\nplay x\nthat's it") == "2: I don't know a routine called \"x\" yet"
 }
+
+test "a round can choose its title and its papers" {
+  script = parse("call it \"The Lily, Again\"\npapers frost")
+  expect script.title == "The Lily, Again" and script.papers == Pack.frost.papers()
+  expect parse("papers #000000 #FFfFff").papers.map(colour => colour.hex())
+    == ["#000000", "#ffffff"]
+
+  expect complaint("call it lily").starts_with("1: a title goes in quotes")
+  expect complaint("call it \"a\u{1}\"") == "1: the title has a character that can't be printed"
+  expect complaint(each("papers", "papers tartan", "papers #000000 frost"))
+    .starts_with("1: the papers are a pack (cathedral, ")
+  expect complaint("papers{" #000000".repeat(12)}") == "1: the stack only has 11 sheets"
+  expect complaint("2 times: papers frost") == "1: this can't go inside a routine or a repeat"
+}
