@@ -1,38 +1,66 @@
-// missing [ROUND]
+// missing [ROUND] [-o FILE]
 //
-// Plays a round, and prints its scorecard on standard error.
+// Plays a round, writes its picture, and prints its scorecard on standard error.
 import cli
 import io
 import system
 import ./caddie
 import ./card
+import ./murmur { Mistake }
+import ./picture
 import ./script
 
-// Plays a round of golf on a tiny planet. With no ROUND, it reads standard input.
-data Options { round: cli.File? }
+// Plays a round of golf on a tiny planet, and draws what its misses cut, as SVG. With no ROUND, it
+// reads standard input.
+data Options {
+  round: cli.File?,
+  out: cli.File?,  // save the picture here, and don't print it
+}
 
-Options is cli.Cli { round as "ROUND" }
+Options is cli.Cli { round as "ROUND", out as "-o --out FILE" }
 
 const exit_finished: u8 = 0
 const exit_hit: u8 = 1
 const exit_unplayable: u8 = 2
+const exit_not_written: u8 = 3
+
+table Unreadable | message: Str {
+  not_text       | "the round isn't UTF-8 text"
+  is_also_output | "the picture would overwrite the round"
+}
 
 fn complain(exit_code: u8, message: Str) -> u8 {
   io.report(exit_code, "missing: {system.unquoted_line(message)}")
 }
 
-fn main() -> u8 {
-  options = cli.read<Options>("missing") catch e { return cli.report(e) }
-  bytes = io.reader_or_stdin(options.round?.path()).read_all() catch e {
-    return complain(exit_unplayable, "{e}")
+fn read_round(options: Options) -> Text {
+  if options.round is some(round) and options.out is some(out) {
+    if io.is_same_file(round.path(), out.path()) { fail Unreadable.is_also_output }
   }
 
-  source = bytes.utf8() else return complain(exit_unplayable, "the round isn't UTF-8 text")
+  bytes = io.reader_or_stdin(options.round?.path()).read_all()
+  bytes.into_text() else fail Unreadable.not_text
+}
 
-  played = caddie.play(script.parse(source)) catch mistake {
-    return complain(exit_unplayable, "line {mistake.line}: {mistake.message}")
+fn draw(options: Options) -> u8 {
+  plan = script.parse(read_round(options))
+  played = caddie.play(plan)
+  svg = picture.svg(played, plan.title, plan.papers)
+  io.save_or_print(options.out?.path(), add => add(svg)) catch e {
+    return complain(exit_not_written, "the picture wasn't written: {e}")
   }
 
   for line in card.lines(played) { io.print_error(line) }
   if played.hit is none { exit_finished } else { exit_hit }
+}
+
+fn main() -> u8 {
+  options = cli.read<Options>("missing") catch e { return cli.report(e) }
+  draw(options) catch failure {
+    match failure {
+      io.Error(e) => complain(exit_unplayable, "{e}")
+      Unreadable(why) => complain(exit_unplayable, why.message)
+      Mistake(mistake) => complain(exit_unplayable, "line {mistake.line}: {mistake.message}")
+    }
+  }
 }

@@ -47,3 +47,22 @@ test "a round that can't be read or played exits with 2" with scenarios {
       == CommandResult { exit_code: 2, stderr: "missing: the round isn't UTF-8 text\n" }
   })
 }
+
+test "the picture is printed or saved, and is the same each time" with scenarios {
+  with_tool(() => {
+    printed = run_command("unlucky.round").stdout
+    expect printed.starts_with("<svg ") and printed.ends_with("</svg>\n")
+    expect run_command("unlucky.round -o out.svg").stdout == ""
+    expect scenarios.read_file("out.svg") == printed
+  })
+}
+
+test "no file is lost to a picture that can't be drawn" with scenarios {
+  with_tool(() => {
+    expect run_command("unlucky.round -o unlucky.round")
+      == CommandResult { exit_code: 2, stderr: "missing: the picture would overwrite the round\n" }
+    expect run_command("-o unlucky.round", input: "putt").exit_code == 2
+    expect scenarios.read_file("unlucky.round") == unlucky
+    expect run_command("unlucky.round -o nowhere/out.svg").exit_code == 3
+  })
+}
