@@ -3,6 +3,7 @@
 // The units are millimetres, from the planet's centre.
 import markup
 import ./card
+import ./figure
 import ./geometry { Point }
 import ./papers { Colour, Papers }
 import ./round { Round }
@@ -19,10 +20,11 @@ pub fn svg(played: Round, title: Str, colours: Papers) -> Text {
     <svg xmlns="http://www.w3.org/2000/svg" width="1120" height="1220" viewBox="-560 -560 1120 1220" stroke-linejoin="round" stroke-linecap="round">
     <title>{title}</title>
     <filter id="shadow" x="0" y="0" width="1" height="1" color-interpolation-filters="sRGB">
-    <feDropShadow dx="110" dy="220" stdDeviation="200" flood-opacity="0.55"/>
+    <feDropShadow dx="90" dy="200" stdDeviation="260" flood-opacity="0.38"/>
     </filter>
     <g transform="scale(0.01)">
     {sheets}</g>
+    {figure.scene(played)}
     <path d="M-560-560h1120v1220h-1120zM-500-500v1000h1000v-1000z" fill="#fbf8f1"/>
     <path d="M-502-502h1004v1004h-1004z" fill="none" stroke="#d9d2c1" stroke-width="4" stroke-linejoin="miter"/>
     {caption(title, card.lines(played))}
