@@ -18,7 +18,7 @@ const visor_colour = "#e8392f"
 pub fn scene(played: Round) -> Html {
   figures = if played.hit is some(hit) { struck(played, hit) } else { putting(played) }
   """
-    <g fill="#fff" stroke="#2b2233" stroke-width="0.6">
+    <g fill="#fff" stroke="#2b2233" stroke-width="0.5" opacity="0.45">
     {balls(played)}</g>
     <g stroke="#2b2233" stroke-width="0.8">
     {figures}</g>

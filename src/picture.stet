@@ -36,7 +36,7 @@ pub fn svg(played: Round, title: Str, colours: Papers) -> Text {
 
 fn sheet(number: Int, layer: Layer, colour: Colour) -> Html {
   holes = layer.holes.map(hole => "{path_data(hole)}z").join("")
-  score_colour = if colour.is_dark() { "#fff" } else { "#000" }
+  line_colour = if colour.is_dark() { "#fff" } else { "#000" }
 
   var scores = List<Html>()
   for path in layer.scores { scores.push("<path d='{path_data(path)}'/>\n") }
@@ -45,10 +45,10 @@ fn sheet(number: Int, layer: Layer, colour: Colour) -> Html {
   // scores, since those fall out with the paper that they're on.
   """
     <g filter="url(#shadow)">
-    <path id="sheet{number}" d="M-52000-52000h104000v104000h-104000z{holes}" fill="{colour.hex()}" fill-rule="evenodd" clip-rule="evenodd" stroke="#fff" stroke-opacity="0.35" stroke-width="70"/>
+    <path id="sheet{number}" d="M-52000-52000h104000v104000h-104000z{holes}" fill="{colour.hex()}" fill-rule="evenodd" clip-rule="evenodd" stroke="{line_colour}" stroke-opacity="0.35" stroke-width="70"/>
     </g>
     <clipPath id="left{number}"><use href="#sheet{number}"/></clipPath>
-    <g clip-path="url(#left{number})" fill="none" stroke="{score_colour}" stroke-opacity="0.25" stroke-width="80">
+    <g clip-path="url(#left{number})" fill="none" stroke="{line_colour}" stroke-opacity="0.25" stroke-width="80">
     {scores}</g>
 
     """
