@@ -1,0 +1,66 @@
+#!/usr/bin/env python3
+# Plays each example round with the built program, $PROGRAM, and checks the SVG that it writes.
+import math
+import os
+import pathlib
+import re
+import subprocess
+import xml.etree.ElementTree as ElementTree
+
+ROUNDS = pathlib.Path(__file__).resolve().parent.parent / "rounds"
+SVG = "{http://www.w3.org/2000/svg}"
+
+# The exit code, and how many balls she gets away.
+EXPECTED = {
+    "first-petals": (0, 4),
+    "fore": (1, 7),
+    "moth": (0, 28),
+    "pinwheel": (0, 10),
+    "rose-window": (0, 200),
+    "snowflake": (0, 23),
+    "sunflower": (0, 65),
+}
+
+
+def play(source):
+    return subprocess.run([os.environ["PROGRAM"]], input=source, capture_output=True)
+
+
+def points(path_data):
+    """The points of a path that's one move and then relative lines, in millimetres."""
+    numbers = [int(number) for number in re.findall(r"-?\d+", path_data)]
+    x = y = 0
+    for dx, dy in zip(numbers[0::2], numbers[1::2]):
+        x, y = x + dx, y + dy
+        yield x / 100, y / 100
+
+
+def check(name, source, exit_code, balls):
+    run = play(source)
+    assert run.returncode == exit_code, (name, run.stderr)
+    assert play(source).stdout == run.stdout, f"{name} drew two different pictures"
+
+    picture = ElementTree.fromstring(run.stdout)
+    captions = [text.text for text in picture.iter(SVG + "text")]
+    assert captions[1:] == run.stderr.decode().splitlines(), (name, captions)
+
+    scored = [group for group in picture.iter(SVG + "g") if group.get("clip-path")]
+    cuts = [list(points(path.get("d"))) for group in scored for path in group]
+    assert len(cuts) == balls, (name, len(cuts))
+    for cut in cuts:
+        assert all(119.99 < math.hypot(x, y) < 480.01 for x, y in cut), f"{name}: out of orbit"
+        assert exit_code == 1 or cut[0] == cut[-1], f"{name}: a figure isn't closed"
+
+
+assert sorted(path.stem for path in ROUNDS.glob("*.round")) == sorted(EXPECTED)
+for name, (exit_code, balls) in EXPECTED.items():
+    check(name, (ROUNDS / f"{name}.round").read_bytes(), exit_code, balls)
+
+check("an empty round", b"", 0, 0)
+check(
+    "a thousand hooks",
+    b"give it 480, hook it 90, 1000 times: wait for a gap, swing, aim right 137.51, that's it",
+    0,
+    1000,
+)
+check("the longest figure", b"give it 480, slice it 179, take the wedge, swing", 0, 1)
