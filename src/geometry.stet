@@ -51,10 +51,21 @@ pub fn Segment.has(self, corner: Corner) -> Bool {
     and not @is_before(@to.corner(), corner)
 }
 
+// A quick test, which is only false if one segment is wholly to one side of the other's line.
+pub fn Segment.may_touch(self, other: Segment) -> Bool {
+  not @has_to_one_side(other) and not other.has_to_one_side(self)
+}
+
+fn Segment.has_to_one_side(self, other: Segment) -> Bool {
+  start = @cross(Segment { from: @from, to: other.from })
+  end = @cross(Segment { from: @from, to: other.to })
+  (start > 0 and end > 0) or (start < 0 and end < 0)
+}
+
 // Where `other` crosses or touches this segment's line. It's none if they're parallel.
 pub fn Segment.crossing(self, other: Segment) -> Corner? {
   (start, end) = (@side(other.from.corner()), @side(other.to.corner()))
-  if start == end or (start > 0 and end > 0) or (start < 0 and end < 0) { return none }
+  if start == end or @has_to_one_side(other) { return none }
 
   sign: i128 = if start > end { 1 } else { -1 }
   Corner {

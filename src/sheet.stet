@@ -72,7 +72,10 @@ fn Sheet.pieces_near(self, segment: Segment) -> List<Piece> {
   var near = List<Piece>()
   for_each_cell(segment, cell => {
     if @cells.get(cell) is some(indexes) {
-      for index in indexes { near.push(@pieces[index]) }
+      for index in indexes {
+        piece = @pieces[index]
+        if piece.segment.may_touch(segment) { near.push(piece) }
+      }
     }
   })
 

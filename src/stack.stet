@@ -21,7 +21,11 @@ pub fn layers(played: Round) -> List<Layer> {
   // A sheet has every cut that the one below it has, so we work upwards and keep adding to one.
   var from_bottom = List<Layer>(), paper = Sheet.new()
   for sheets_above in reverse 0..sheet_count {
-    holes = paper.holes()
+    holes = match from_bottom.last() {
+      some(below) if below.scores.is_empty() => below.holes
+      else => paper.holes()
+    }
+
     scores = played.balls
       .filter(ball => ball.swing.depth == sheets_above)
       .map(ball => cut_path(ball.swing.shot, played.clock - ball.struck_at))
