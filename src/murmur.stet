@@ -7,7 +7,7 @@ pub data Mistake { line: Int, message: Text }
 pub data Phrase { line: Int, words: List<Text> }
 
 const soothing = Set.of(
-  "a an the your it at for now just please easy nice gently steady there degrees second seconds".words()
+  "a an the your it at for now just please easy nice gently steady there degrees".words()
     .map(word => Text(word))
 )
 

@@ -126,7 +126,8 @@ fn Parser.action(self, phrase: Phrase) -> Action {
     ["give", ..] => :reach(amount(phrase, sign: 1))
     ["swing"] => :swing
     ["wait", "gap"] => :wait_for_gap
-    ["wait", seconds] => :wait(phrase.hundredths(seconds))
+    ["wait", "second"] => :wait(flight.ticks_per_second)
+    ["wait", seconds] | ["wait", seconds, "second" | "seconds"] => :wait(phrase.hundredths(seconds))
     ["play", ..] => :play(@routine_number(phrase))
     ["call" | "papers" | "remember", ..] =>
       fail phrase.mistake("this can't go inside a routine or a repeat")

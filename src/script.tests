@@ -65,3 +65,10 @@ test "a round can choose its title and its papers" {
   expect complaint("papers{" #000000".repeat(12)}") == "1: the stack only has 11 sheets"
   expect complaint("2 times: papers frost") == "1: this can't go inside a routine or a repeat"
 }
+
+test "\"second\" is a unit in a wait, and a word in a routine's name" {
+  expect actions("wait a second, wait 1 second, wait 2") == [:wait(100), :wait(100), :wait(200)]
+  expect actions(
+    "remember the nine, that's it, remember the second nine, that's it, play the second nine"
+  ) == [:play(1)]
+}
