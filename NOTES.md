@@ -18,3 +18,25 @@
 5. The closest shave is the closest that any ball came to her while she was on her feet.
 6. When the caddie says that there's a gap, it's safe to swing.
 7. The same program always draws the same picture.
+
+## Other rules
+- On her feet she's a post as wide as her head. A ball that passes through her arms, her ponytail,
+  the brim of her visor or her club doesn't hit her. The caddie and the flag are below every orbit.
+- She stands wherever on the planet her shot needs, and getting there takes no time. The last putt
+  is always at the top.
+- Balls don't hit each other.
+- If she stands up into a ball, that's a hit at the first moment of the swing.
+- If several balls touch her at the same moment, the oldest is blamed. Of equal shaves, the first
+  counts.
+- A round with fewer than two misses has no closest shave, and so no curl. A frozen round shows the
+  curl from the swings that she finished.
+- The line that launched a ball is the one that says `swing`. The lines that played the routines
+  around it follow, innermost first.
+- `wait for a gap` only tries whole seconds. If none would ever do, that's a mistake in the round.
+- A club, a bend or a length that's out of range is a mistake only when a shot needs it, so a loop
+  may end one step too far. The mistake names the line that last changed it.
+- Nothing after a hit is played, but the whole round must still parse.
+- `call it`, `papers` and `remember` can't go inside a routine or a repeat. The last title and the
+  last papers count.
+- Repeats and routines nest at most 1,000 deep.
+- A round with a mistake writes no picture, and a picture never overwrites its own round.
