@@ -90,7 +90,6 @@ fn nearest_approach(balls: [Ball], shot: Shot, start: Ticks) -> Approach? {
     invariant stays_away(balls, shot, start, tick, nearest.gap)
 
     for index, ball in balls {
-      invariant stays_away(balls, shot, start, tick, nearest.gap)
       invariant every seen in balls[..index] { gap(seen, shot, tick) >= nearest.gap }
 
       space = gap(ball, shot, tick)
