@@ -54,6 +54,13 @@ spec fn is_clear(balls: [Ball], shot: Shot, start: Int, margin: Int) -> Bool {
   stays_away(balls, shot, start, start + swing_ticks, margin)
 }
 
+// Whether she'd be hit after each wait from `start` that's a whole number of seconds below `limit`.
+spec fn has_no_gap(balls: [Ball], shot: Shot, start: Int, limit: Int) -> Bool {
+  every seconds in 0..limit {
+    not is_clear(balls, shot, start + seconds * ticks_per_second, 1)
+  }
+}
+
 // Whether she played each of these balls with all the earlier ones at least `margin` from her.
 spec fn kept_away(balls: [Ball], margin: Int) -> Bool {
   every later in 0..balls.size {
@@ -105,6 +112,9 @@ pub fn Round.new() -> Round { Round {} }
 
 pub fn Round.wait(edit self, ticks: Ticks) {
   require @hit is none
+
+  claim @clock == old @clock + ticks
+  claim @balls == old @balls and @shave == old @shave and @hit is none
 
   @clock += ticks
 }
@@ -161,10 +171,16 @@ fn Round.seconds_to_repeat(self) -> Int {
 pub fn Round.wait_for_gap(edit self, shot: Shot) -> Bool {
   require @hit is none
 
-  claim @balls == old @balls and @hit is none
+  claim @balls == old @balls and @shave == old @shave and @hit is none
   claim if result { is_clear(@balls, shot, @clock, 1) } else { @clock == old @clock }
 
+  // The clock goes forward by whole seconds, and she'd have been hit after any fewer.
+  claim @clock >= old @clock and (@clock - old @clock) % ticks_per_second == 0
+  claim has_no_gap(@balls, shot, old @clock, (@clock - old @clock) / ticks_per_second)
+
   for seconds in 0..@seconds_to_repeat() {
+    invariant has_no_gap(@balls, shot, @clock, seconds)
+
     start = @clock + seconds * ticks_per_second
     if nearest_approach(@balls, shot, start) is not some(near) or near.gap > 0 {
       @clock = start
@@ -185,6 +201,12 @@ pub fn Round.finish(edit self) {
     every ball in @balls {
       @clock - ball.struck_at >= ball.swing.shot.petals() * pass_ticks
     }
+  }
+
+  // The clock never goes back, and she waits no longer than the last figure takes.
+  claim @clock >= old @clock
+  claim @clock == old @clock or any ball in @balls {
+    @clock - ball.struck_at == ball.swing.shot.petals() * pass_ticks
   }
 
   if @hit is not none { return }
