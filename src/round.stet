@@ -32,9 +32,14 @@ pub type Round {
   claim (@shave is none) == (@balls.size < 2)
   claim if @shave is some(shave) { shave.gap > 0 and kept_away(@balls, shave.gap) }
 
-  // If she's been hit, the clock has stopped with that ball touching her.
+  // The closest shave really happened, and of equal shaves it's the first.
+  claim if @shave is some(shave) { has_happened(@balls, shave) and is_first(@balls, shave) }
+
+  // If she's been hit, the clock has stopped with that ball touching her, and no older one.
   claim if @hit is some(hit) {
-    hit.ball < @balls.size and gap(@balls[hit.ball], hit.during.shot, @clock) <= 0
+    hit.ball < @balls.size
+      and gap(@balls[hit.ball], hit.during.shot, @clock) <= 0
+      and every older in 0..hit.ball { gap(@balls[older], hit.during.shot, @clock) > 0 }
   }
 
 // The space between her and a ball at `tick`, if she's on her feet to play `shot`.
@@ -72,6 +77,27 @@ spec fn kept_away(balls: [Ball], margin: Int) -> Bool {
   }
 }
 
+// Whether the shave's ball was at that distance at that moment, as she played a later one.
+spec fn has_happened(balls: [Ball], shave: Approach) -> Bool {
+  any later in shave.ball + 1..balls.size {
+    balls[later].struck_at - swing_ticks <= shave.tick < balls[later].struck_at
+      and gap(balls[shave.ball], balls[later].swing.shot, shave.tick) == shave.gap
+  }
+}
+
+// Whether no ball had come as close before the shave, and no older ball did at the same moment.
+spec fn is_first(balls: [Ball], shave: Approach) -> Bool {
+  every later in 0..balls.size {
+    every earlier in 0..later {
+      every tick in balls[later].struck_at - swing_ticks..balls[later].struck_at {
+        if tick < shave.tick or (tick == shave.tick and earlier < shave.ball) {
+          gap(balls[earlier], balls[later].swing.shot, tick) > shave.gap
+        }
+      }
+    }
+  }
+}
+
 // The first touch in a swing that begins at `start`, or if there's none, the nearest miss.
 fn nearest_approach(balls: [Ball], shot: Shot, start: Ticks) -> Approach? {
   claim (result is none) == balls.is_empty()
@@ -89,15 +115,27 @@ fn nearest_approach(balls: [Ball], shot: Shot, start: Ticks) -> Approach? {
     }
   }
 
+  // A tie goes to the earlier moment, and then to the older ball.
+  claim if result is some(near) {
+    stays_away(balls, shot, start, near.tick, near.gap + 1)
+      and every older in 0..near.ball { gap(balls[older], shot, near.tick) > near.gap }
+  }
+
   end = start + swing_ticks
   first = balls.first() else return none
   var nearest = Approach { ball: 0, tick: start, gap: gap(first, shot, start) }
   if nearest.gap <= 0 { return nearest }
   for tick in start..end {
     invariant stays_away(balls, shot, start, tick, nearest.gap)
+    invariant stays_away(balls, shot, start, nearest.tick, nearest.gap + 1)
+    invariant every older in 0..nearest.ball { gap(balls[older], shot, nearest.tick) > nearest.gap }
 
     for index, ball in balls {
       invariant every seen in balls[..index] { gap(seen, shot, tick) >= nearest.gap }
+      invariant stays_away(balls, shot, start, nearest.tick, nearest.gap + 1)
+      invariant every older in 0..nearest.ball {
+        gap(balls[older], shot, nearest.tick) > nearest.gap
+      }
 
       space = gap(ball, shot, tick)
       if space < nearest.gap { nearest = Approach { ball: index, tick, gap: space } }

@@ -49,6 +49,28 @@ test "a wider miss doesn't replace the closest shave" {
   expect round.balls.size == 3 and round.shave == closest
 }
 
+test "of equal shaves, the first counts" {
+  var round = two_swings(two_swings(11_500).clock - 200)
+  first = round.shave else panic("she has played two balls")
+
+  // She swings again exactly one orbit later, so the first ball comes just as close.
+  round.wait(12_000 - swing_ticks)
+  again = nearest_approach(round.balls, swing_at(0).shot, round.clock)
+  expect again == Approach { ..first, tick: first.tick + 12_000 }
+  round.swing(swing_at(0))
+  expect round.balls.size == 3 and round.shave == first
+}
+
+test "if she stands up into two balls, the older is blamed, even if the other is closer" {
+  var round = two_swings(0)
+  round.wait(11_630)
+  gaps = round.balls.map(ball => gap(ball, swing_at(0).shot, round.clock))
+  expect gaps[1] < gaps[0] <= 0
+
+  round.swing(swing_at(0))
+  expect round.hit == Hit { ball: 0, during: swing_at(0) } and round.clock == 11_830
+}
+
 test "a gap is safe, and no earlier second was" (swings: List<Swing>) {
   var round = Round.new()
   for swing in swings.first_items(6) {
