@@ -59,3 +59,19 @@ pub fn Shot.position(self, age: Ticks, up: Bearing = 0) -> Vec2<F64> {
   turn = (F64(last_skim) / 100.0 + F64(@bend) * part).to_radians()
   on_ellipse.rotate(vec2(turn.cos(), turn.sin()))
 }
+
+// A ball retraces its flight exactly after any number of passes that its petals divide.
+pub proof fn retraces(shot: Shot, age: Ticks, passes: Int, up: Bearing) {
+  require passes >= 0, passes % shot.petals() == 0, age + passes * pass_ticks <= Int.max_value()
+
+  claim identical(shot.position(age + passes * pass_ticks, up), shot.position(age, up))
+
+  spec later = age + passes * pass_ticks
+  spec sweep = 180 + shot.bend
+  prove later % pass_ticks == age % pass_ticks
+  prove later / pass_ticks == age / pass_ticks + passes
+  prove (passes * sweep) % 360 == 0
+  prove ((later / pass_ticks) % 360 * sweep) % 360 == ((age / pass_ticks) % 360 * sweep) % 360
+  prove bearing_of(shot.tee() - up + (later / pass_ticks) % 360 * sweep * 100)
+    == bearing_of(shot.tee() - up + (age / pass_ticks) % 360 * sweep * 100)
+}

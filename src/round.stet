@@ -195,8 +195,14 @@ pub fn Round.swing(edit self, swing: Swing) {
 // After this many seconds, every ball is back where it is now. It's at most six hours, since every
 // count of petals divides 360.
 fn Round.seconds_to_repeat(self) -> Int {
+  claim result > 0 and result % 60 == 0
+  claim every ball in @balls { (result / 60) % ball.swing.shot.petals() == 0 }
+
   var passes = 1
-  for ball in @balls {
+  for index, ball in @balls {
+    invariant passes > 0
+    invariant every seen in @balls[..index] { passes % seen.swing.shot.petals() == 0 }
+
     petals = ball.swing.shot.petals()
     passes *= petals / petals.gcd(passes)
   }
@@ -216,7 +222,11 @@ pub fn Round.wait_for_gap(edit self, shot: Shot) -> Bool {
   claim @clock >= old @clock and (@clock - old @clock) % ticks_per_second == 0
   claim has_no_gap(@balls, shot, old @clock, (@clock - old @clock) / ticks_per_second)
 
-  for seconds in 0..@seconds_to_repeat() {
+  // If it gives up, no longer wait would have done either, for as long as the clock can count.
+  claim if not result { has_no_gap(@balls, shot, @clock, seconds_left(@clock)) }
+
+  period = @seconds_to_repeat()
+  for seconds in 0..period {
     invariant has_no_gap(@balls, shot, @clock, seconds)
 
     start = @clock + seconds * ticks_per_second
@@ -226,7 +236,40 @@ pub fn Round.wait_for_gap(edit self, shot: Shot) -> Bool {
     }
   }
 
+  prove every seconds in 0..seconds_left(@clock) {
+    not is_clear(@balls, shot, @clock + seconds * ticks_per_second, 1)
+  } by {
+    stays_full(@balls, shot, @clock, period, seconds)
+  }
+
   false
+}
+
+spec fn seconds_left(clock: Int) -> Int { (Int.max_value() - clock) / ticks_per_second }
+
+// A sky that has no gap before it repeats never has one.
+proof fn stays_full(balls: [Ball], shot: Shot, start: Int, period: Int, seconds: Int) {
+  require start >= 0, period > 0, period % 60 == 0, 0 <= seconds < seconds_left(start)
+  require every ball in balls {
+    ball.struck_at <= start and (period / 60) % ball.swing.shot.petals() == 0
+  }
+
+  require has_no_gap(balls, shot, start, min(period, seconds_left(start)))
+
+  claim not is_clear(balls, shot, start + seconds * ticks_per_second, 1)
+  decreases seconds
+
+  if seconds >= period {
+    stays_full(balls, shot, start, period, seconds - period)
+    spec sooner = start + (seconds - period) * ticks_per_second
+    prove every tick in sooner..sooner + swing_ticks {
+      every ball in balls {
+        gap(ball, shot, tick) == gap(ball, shot, tick + period * ticks_per_second)
+      }
+    } by {
+      flight.retraces(ball.swing.shot, tick - ball.struck_at, period / 60, golfer.stance(shot))
+    }
+  }
 }
 
 // She takes her time over the last putt, until every ball has closed its figure. If she's been hit,
