@@ -31,7 +31,49 @@ type Caddie {
   via: List<Int> = [],  // the lines that played the routines we're in, outermost first
 }
 
+// The cue of each swing that `steps` call for, in order, with repeats and routines written out.
+// `via` is innermost first, as in a cue.
+spec fn called_for(plan: Script, steps: [Step], via: [Int], nesting: Int) -> [Cue] {
+  decreases (script.max_nesting + 1 - nesting, steps.size)
+
+  step = steps.last() else return []
+  if nesting > script.max_nesting or via.size > script.max_nesting { return [] }
+  called_for(plan, steps[..steps.size - 1], via, nesting) + match step.action {
+    :swing => [Cue { line: step.line, via }]
+    :repeat(times, repeated) => times_over(called_for(plan, repeated, via, nesting + 1), times)
+    :play(routine) =>
+      called_for(plan, plan.routines.get(routine) else [], [step.line] + via, nesting + 1)
+    else => []
+  }
+}
+
+spec fn times_over(cues: [Cue], times: Int) -> [Cue] {
+  if times <= 0 { [] } else { times_over(cues, times - 1) + cues }
+}
+
+// The cue of each swing that she has begun, including one that a hit cut short.
+spec fn begun(played: Round) -> [Cue] {
+  finished = played.balls.map(ball => ball.swing.cue)
+  if played.hit is some(hit) { finished + [hit.during.cue] } else { finished }
+}
+
+// Whether she has played all of these swings in order, or else all up to the one that she was hit
+// in.
+spec fn has_followed(played: Round, cues: [Cue]) -> Bool {
+  if played.hit is none { begun(played) == cues } else { begun(played).is_prefix_of(cues) }
+}
+
 pub fn play(plan: Script) -> Round {
+  // Each ball carries the lines that launched it, and no swing is skipped or added.
+  claim if succeeds { has_followed(result, called_for(plan, plan.steps, [], 0)) }
+
+  // Unless she's hit, every figure has closed.
+  claim if succeeds and result.hit is none {
+    every ball in result.balls {
+      result.clock - ball.struck_at >= ball.swing.shot.petals() * flight.pass_ticks
+    }
+  }
+
   var caddie = Caddie {}
   caddie.follow(plan, plan.steps, 0)
   caddie.round.finish()
@@ -39,7 +81,26 @@ pub fn play(plan: Script) -> Round {
 }
 
 fn Caddie.follow(edit self, plan: Script, steps: [Step], nesting: Int) {
-  for step in steps {
+  proved require @round.hit is none, 0 <= @via.size <= nesting
+
+  claim if succeeds {
+    @via == old @via
+      and has_followed(
+        @round,
+        begun(old @round) + called_for(plan, steps, @via.reversed(), nesting),
+      )
+  }
+
+  spec via = @via.reversed()
+  spec at_start = begun(@round)
+  for at, step in steps {
+    invariant @via == old @via
+    invariant has_followed(@round, at_start + called_for(plan, steps[..at], via, nesting))
+
+    proof calls_for_more(plan, steps, at, via, nesting)
+    proof calls_for_more(plan, steps, at + 1, via, nesting)
+    spec so_far = at_start + called_for(plan, steps[..at], via, nesting)
+    prove steps[..at + 1][..at] == steps[..at]
     if @round.hit is not none { return }
     line = step.line
     if nesting > script.max_nesting { fail Mistake { line, message: script.too_deep } }
@@ -57,8 +118,14 @@ fn Caddie.follow(edit self, plan: Script, steps: [Step], nesting: Int) {
       :wait_for_gap => if not @round.wait_for_gap(@shot()) {
         fail Mistake { line, message: "the sky's full: no gap will ever come for this shot" }
       }
-      :repeat(times, repeated) => for _ in 0..times {
+      :repeat(times, repeated) => for done in 0..times {
+        spec once = called_for(plan, repeated, via, nesting + 1)
+
+        invariant @via == old @via and @round.hit is none
+        invariant begun(@round) == so_far + times_over(once, done)
+
         @follow(plan, repeated, nesting + 1)
+        proof repeats_go_on(once, done + 1, times)
         if @round.hit is not none { return }
       }
       :play(routine) => {
@@ -83,4 +150,23 @@ fn Caddie.swing(self, line: Int) -> Swing {
   depth = Depth.of(@depth.value)
     else fail @depth.mistake("the bag only runs from the driver down to the wedge")
   Swing { shot: @shot(), depth, cue: Cue { line, via: @via.reversed() } }
+}
+
+proof fn calls_for_more(plan: Script, steps: [Step], done: Int, via: [Int], nesting: Int) {
+  require 0 <= done <= steps.size
+
+  claim called_for(plan, steps[..done], via, nesting)
+    .is_prefix_of(called_for(plan, steps, via, nesting))
+  decreases steps.size
+
+  if done < steps.size {
+    calls_for_more(plan, steps[..steps.size - 1], done, via, nesting)
+    prove steps[..steps.size - 1][..done] == steps[..done]
+  }
+}
+
+proof fn repeats_go_on(cues: [Cue], done: Int, times: Int) {
+  require done <= times
+
+  claim times_over(cues, done).is_prefix_of(times_over(cues, times))
 }

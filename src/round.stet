@@ -149,7 +149,7 @@ fn nearest_approach(balls: [Ball], shot: Shot, start: Ticks) -> Approach? {
 pub fn Round.new() -> Round { Round {} }
 
 pub fn Round.wait(edit self, ticks: Ticks) {
-  require @hit is none
+  proved require @hit is none
 
   claim @clock == old @clock + ticks
   claim @balls == old @balls and @shave == old @shave and @hit is none
@@ -158,7 +158,7 @@ pub fn Round.wait(edit self, ticks: Ticks) {
 }
 
 pub fn Round.swing(edit self, swing: Swing) {
-  require @hit is none
+  proved require @hit is none
 
   // She's hit exactly when a ball would touch her, and the clock stops at the first touch.
   claim (@hit is none) == is_clear(old @balls, swing.shot, old @clock, 1)
@@ -213,7 +213,7 @@ fn Round.seconds_to_repeat(self) -> Int {
 // Waits for as few whole seconds as will make it safe to play `shot`. Returns false if no such wait
 // ever would.
 pub fn Round.wait_for_gap(edit self, shot: Shot) -> Bool {
-  require @hit is none
+  proved require @hit is none
 
   claim @balls == old @balls and @shave == old @shave and @hit is none
   claim if result { is_clear(@balls, shot, @clock, 1) } else { @clock == old @clock }
