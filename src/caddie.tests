@@ -69,3 +69,122 @@ test "a long chain of routines doesn't overflow the stack" {
   expect complaint("{source}play r1500").ends_with(script.too_deep)
   expect played("{source}play r999").balls.size == 1
 }
+
+// The model follows README.md's table, one order at a time, and has no parser.
+type Small = Int where 0 <= it <= 3
+
+type Order =
+  | aim(Bearing)
+  | aim_left(Bearing)
+  | aim_right(Bearing)
+  | take_iron(Small)
+  | club_down
+  | club_up
+  | hook(Small)
+  | slice(Small)
+  | hook_more
+  | straight
+  | give(Reach)
+  | give_less
+  | swing
+  | wait(u16)
+  | swing_in_a_gap
+
+fn decimal(hundredths: Int) -> Text { "{hundredths / 100}.{(hundredths % 100).zero_pad(2)}" }
+
+fn Order.words(self) -> Text {
+  match self {
+    :aim(angle) => "aim at {decimal(angle)}"
+    :aim_left(angle) => "aim left {decimal(angle)}"
+    :aim_right(angle) => "aim right {decimal(angle)}"
+    :take_iron(size) => "take the {2 * size + 3} iron"
+    :club_down => "club down"
+    :club_up => "club up"
+    :hook(size) => "hook it {50 * size}"
+    :slice(size) => "slice it {60 * size}"
+    :hook_more => "hook it 15 more"
+    :straight => "keep it straight"
+    :give(reach) => "give it {reach}"
+    :give_less => "give it 20 less"
+    :swing => "swing"
+    :wait(ticks) => "wait {decimal(ticks)} seconds"
+    :swing_in_a_gap => "wait for a gap, and swing"
+  }
+}
+
+type Model {
+  round: Round = Round.new(),
+  aim: Int = 0,
+  depth: Int = 1,
+  bend: Int = 0,
+  reach: Int = 400,
+  is_refused: Bool = false,
+}
+
+fn Model.obey(edit self, order: Order, cue: Cue) {
+  if @is_refused or @round.hit is not none { return }
+  match order {
+    :aim(angle) => @aim = angle
+    :aim_left(angle) => @aim -= angle
+    :aim_right(angle) => @aim += angle
+    :take_iron(size) => @depth = 2 * size + 3
+    :club_down => @depth += 1
+    :club_up => @depth -= 1
+    :hook(size) => @bend = -50 * size
+    :slice(size) => @bend = 60 * size
+    :hook_more => @bend -= 15
+    :straight => @bend = 0
+    :give(reach) => @reach = reach
+    :give_less => @reach -= 20
+    :wait(ticks) => @round.wait(ticks)
+    :swing | :swing_in_a_gap => {
+      @is_refused = not (1 <= @depth <= 10 and @bend > -180 and @reach >= 130)
+      if @is_refused { return }
+      shot = Shot { aim: @aim.floor_mod(36_000), bend: @bend, reach: @reach }
+      if order is :swing_in_a_gap { expect @round.wait_for_gap(shot) }
+      @round.swing(Swing { shot, depth: @depth, cue })
+    }
+  }
+}
+
+type Orders = List<Order> where it.size <= 8
+
+test "a round plays as its words do, written out one order at a time" (
+  routine: Orders,
+  repeated: Orders,
+  times: Small,
+  ending: Orders,
+) {
+  said = ["remember the drill"]
+    + routine.map(order => order.words())
+    + ["that's it"]
+    + ["{times} times"]
+    + repeated.map(order => order.words())
+    + ["play the drill", "that's it"]
+    + ending.map(order => order.words())
+    + ["wait for a gap, and swing"]
+
+  play_line = routine.size + repeated.size + 4
+  var model = Model {}
+  for _ in 0..times {
+    for at, order in repeated { model.obey(order, Cue { line: routine.size + 4 + at }) }
+    for at, order in routine { model.obey(order, Cue { line: 2 + at, via: [play_line] }) }
+  }
+
+  for at, order in ending + [:swing_in_a_gap] {
+    model.obey(order, Cue { line: play_line + 2 + at })
+  }
+
+  model.round.finish()
+  if model.is_refused {
+    expect played(said.join("\n")) fails Mistake { .. }
+  } else {
+    expect played(said.join("\n")) == model.round
+  }
+}
+
+test "the caddie's gap is for the shot that she's about to play" {
+  setup = "swing, aim at 30, wait 120"
+  expect played("{setup}, swing").hit is not none
+  expect played("{setup}, wait for a gap, swing").hit is none
+}
