@@ -3,6 +3,14 @@ import ./clubs
 import ./round { Cue, Round }
 
 pub fn lines(played: Round) -> List<Text> {
+  // It names the ball that hit her, or else the one that came closest.
+  claim result.size == 2
+  claim if played.hit is some(hit) {
+    result[0].contains(describe(played, hit.ball))
+  } else if played.shave is some(shave) {
+    result[1].contains(describe(played, shave.ball))
+  }
+
   misses = played.balls.size.with_noun("miss", "misses")
   if played.hit is some(hit) {
     return [
@@ -21,11 +29,15 @@ pub fn lines(played: Round) -> List<Text> {
 }
 
 fn describe(played: Round, index: Size) -> Text {
+  claim result.ends_with(place(played.balls[index].swing.cue))
+
   swing = played.balls[index].swing
   "ball {index + 1}, the {clubs.cutting(swing.depth).title} from {place(swing.cue)}"
 }
 
 fn place(cue: Cue) -> Text {
+  claim result == "line {cue.line}" or result.starts_with("line {cue.line} (")
+
   if cue.via.is_empty() { return "line {cue.line}" }
   "line {cue.line} (by way of {cue.via.map(line => "{line}").join(", ")})"
 }

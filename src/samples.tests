@@ -1,0 +1,58 @@
+// Random rounds for other modules' tests. In each, ball n is launched by line n.
+import random
+import ./caddie
+import ./flight { bearing_of }
+import ./round { Round }
+import ./script
+
+pub fn played(source: Str) -> Round { caddie.play(script.parse(source)) }
+
+// As README.md names them.
+pub fn club_name(depth: Int) -> Text {
+  if depth == 1 { "driver" } else if depth == 10 { "wedge" } else { "{depth} iron" }
+}
+
+fn decimal(hundredths: Int) -> Text { "{hundredths / 100}.{(hundredths % 100).zero_pad(2)}" }
+
+// Two to five safe swings, with up to a minute after each. Every bend is a multiple of `bend_step`.
+fn safe_swings(edit rng: random.Rng, bend_step: Int) -> Text {
+  var source = ""
+  for _ in 0..rng.between(2, 5) {
+    bend = rng.between(-179 / bend_step, 180 / bend_step) * bend_step
+    source.add("take the {club_name(rng.between(1, 10))}, aim at {decimal(rng.below(36_000))}, ")
+    source.add("{if bend < 0 { "hook" } else { "slice" }} it {bend.abs()}, ")
+    source.add("give it {rng.between(130, 480)}, wait for a gap, swing, ")
+    source.add("wait {decimal(rng.below(6000))}\n")
+  }
+
+  source
+}
+
+// Its figures have at most 12 petals, which keeps them quick to cut.
+pub fn finished(seed: u64) -> Text {
+  var rng = random.new(seed)
+  safe_swings(edit rng, 30)
+}
+
+// On the last line, she stands where one of the balls is about to skim the planet.
+pub fn frozen(seed: u64) -> Text {
+  var rng = random.new(seed)
+  source = safe_swings(edit rng, 1)
+  balls = played(source).balls
+  ball = balls[rng.below(balls.size)]
+
+  // By then each ball has made a few passes, so some have closed loops and others haven't.
+  last = balls[balls.size - 1]
+  passes = (last.struck_at - ball.struck_at) / 6000 + rng.between(3, 4)
+  skim = bearing_of(ball.swing.shot.tee() + passes * (180 + ball.swing.shot.bend) * 100)
+
+  // Without the wait that ends `source`, the clock is at the last ball's swing.
+  (swings, _) = source.cut_last(',')
+  wait = ball.struck_at + passes * 6000 - rng.below(100) - last.struck_at
+  "{swings}\nkeep it straight, aim at {decimal(skim + 11_400)}, wait {decimal(wait)}, swing\n"
+}
+
+test "the samples end as they say" (seed: u64) {
+  expect played(finished(seed)).hit is none
+  expect played(frozen(seed)).hit is not none
+}
