@@ -16,11 +16,36 @@ pub data Layer {
   scores: List<List<Point>>,  // left by balls that cut every sheet above this one, but not this
 }
 
+// Whether `path` visits the flight every half second, and ends where the ball is after `flown`, or
+// where its figure closed.
+spec fn traces(path: [Point], shot: Shot, flown: Int) -> Bool {
+  end = min(flown, shot.petals() * pass_ticks)
+  end >= 0
+    and path.size == end.ceil_div(ticks_per_segment) + 1
+    and every at, point in path { point == point_at(shot, min(at * ticks_per_segment, end)) }
+}
+
+// Whether there's one path for each ball of this depth, which traces its flight up to the clock.
+spec fn are_cuts_of(paths: [List<Point>], played: Round, depth: Int) -> Bool {
+  balls = played.balls.filter(ball => ball.swing.depth == depth)
+  paths.size == balls.size and every at, ball in balls {
+    traces(paths[at], ball.swing.shot, played.clock - ball.struck_at)
+  }
+}
+
 // From the top sheet down.
 pub fn layers(played: Round) -> List<Layer> {
+  claim result.size == sheet_count
+  claim every sheets_above, layer in result { are_cuts_of(layer.scores, played, sheets_above) }
+
   // A sheet has every cut that the one below it has, so we work upwards and keep adding to one.
   var from_bottom = List<Layer>(), paper = Sheet.new()
   for sheets_above in reverse 0..sheet_count {
+    invariant from_bottom.size == sheet_count - sheets_above
+    invariant every at, layer in from_bottom {
+      are_cuts_of(layer.scores, played, sheet_count - 1 - at)
+    }
+
     holes = match from_bottom.last() {
       some(below) if below.scores.is_empty() => below.holes
       else => paper.holes()
@@ -37,6 +62,8 @@ pub fn layers(played: Round) -> List<Layer> {
 }
 
 fn cut_path(shot: Shot, flown: Ticks) -> List<Point> {
+  claim traces(result, shot, flown)
+
   end = min(flown, shot.petals() * pass_ticks)
   var path = List<Point>()
   for age in 0..end by ticks_per_segment { path.push(point_at(shot, age)) }

@@ -1,5 +1,6 @@
 import vectors { Vec2, vec2 }
 import ./caddie
+import ./samples
 import ./script
 
 fn layers_of(source: Str) -> List<Layer> { layers(caddie.play(script.parse(source))) }
@@ -78,6 +79,28 @@ test "a frozen round has only the cuts made so far" {
   stack = layers_of("swing, wait 116, swing")
   expect stack[1].scores.size == 1
   expect stack[0].holes.size == 1 and area(stack[0].holes[0]).abs() < 1e-6
+}
+
+test "in a frozen round, each cut runs from its tee to where its own ball stopped" {
+  // The first ball left at 0:01 and the second at 0:31, and she's hit at 1:57.61.
+  stack = layers_of("swing, wait 29, club down, aim at 90, swing, wait 86, aim at 0, swing")
+  (first, second) = (stack[1].scores[0], stack[2].scores[0])
+  expect (first[0], first.last()) == (Point { x: -12_000, y: 0 }, Point { x: -11_811, y: 7063 })
+  expect (second[0], second.last()) == (Point { x: 0, y: -12_000 }, Point { x: -39_372, y: 2119 })
+}
+
+test "every ball has a cut that ends where it is, or else is closed" (seed: u64) {
+  frozen = samples.played(samples.frozen(seed))
+  stack = layers(frozen)
+  expect stack.sum(layer => layer.scores.size) == frozen.balls.size
+  for ball in frozen.balls {
+    (shot, age) = (ball.swing.shot, frozen.clock - ball.struck_at)
+    end = shot.position(if age < shot.petals() * 6000 { age } else { 0 })
+    expect stack[ball.swing.depth].scores.any(path => {
+      (millimetres(path[0]) - shot.position(0)).length() < 0.01
+        and (millimetres(path[path.size - 1]) - end).length() < 0.01
+    })
+  }
 }
 
 test "whatever a ball goes round is missing from its sheets" (shots: List<Shot>, x: i8, y: i8) {
