@@ -1,5 +1,7 @@
+import random
 import vectors { Vec2, vec2 }
 import ./caddie
+import ./enclosure { Cut, Enclosure }
 import ./samples
 import ./script
 
@@ -117,4 +119,36 @@ test "whatever a ball goes round is missing from its sheets" (shots: List<Shot>,
       expect depth_at(stack, place.x, place.y) >= sheets_above
     }
   }
+}
+
+// Tries places all over the paper, and within a millimetre of where cuts cross.
+fn expect_only_enclosed_places_drop(source: Str, seed: u64) {
+  stack = layers_of(source)
+  var cuts = List<Cut>(), rng = random.new(seed)
+  for depth, layer in stack {
+    for path in layer.scores { cuts.push(Cut { path, depth }) }
+  }
+
+  model = Enclosure(cuts)
+  var places = List.filled_by(40, _ => vec2(rng.float() - 0.5, rng.float() - 0.5) * 80_000.0)
+  for crossing in rng.sample(model.crossings(), 40) {
+    places.push(crossing + vec2(rng.float() - 0.5, rng.float() - 0.5) * 140.0)
+  }
+
+  for place in places {
+    if model.is_on_a_cut(place) { continue }
+    depth = model.depth_at(place)
+    for sheets_above, layer in stack {
+      expect layer.holes.count(hole => winding(hole, place / 100.0) != 0)
+        == if sheets_above < depth { 1 } else { 0 }
+    }
+  }
+}
+
+test "what drops out of a finished round is just what its cuts enclose" (seed: u64) {
+  expect_only_enclosed_places_drop(samples.finished(seed), seed)
+}
+
+test "what drops out of a frozen round is just what its cuts enclose" (seed: u64) {
+  expect_only_enclosed_places_drop(samples.frozen(seed), seed)
 }

@@ -1,0 +1,116 @@
+// A second way to find what cuts enclose, for other modules' tests. It shares nothing with
+// sheet.stet, and unlike the flood fill there, it can follow curves.
+//
+// A place is enclosed if some loop along the cuts crosses the line due east of it an odd number of
+// times. Lengths are in hundredths of a millimetre.
+import vectors { Vec2, vec2 }
+import ./geometry { Point }
+
+pub data Cut { path: List<Point>, depth: Int }
+
+type Stretch { from: Vec2<F64>, to: Vec2<F64>, depth: Int }
+
+// Where two stretches meet, on the sheets that both cut.
+type Joint { first: Size, second: Size, place: Vec2<F64>, depth: Int }
+
+pub type Enclosure { stretches: List<Stretch>, joints: List<Joint> }
+
+pub fn Enclosure.new(cuts: [Cut]) -> Enclosure {
+  var stretches = List<Stretch>(), joints = List<Joint>()
+  for cut in cuts {
+    points = cut.path.map(point => vec2(F64(point.x), F64(point.y)))
+    for at in 1..points.size {
+      stretches.push(Stretch { from: points[at - 1], to: points[at], depth: cut.depth })
+    }
+  }
+
+  stretches.sort_by(stretch => min(stretch.from.x, stretch.to.x))
+  for first, one in stretches {
+    for second in first + 1..stretches.size {
+      other = stretches[second]
+      if min(other.from.x, other.to.x) > max(one.from.x, one.to.x) { break }
+      if meeting(one, other) is some(place) {
+        joints.push(Joint { first, second, place, depth: min(one.depth, other.depth) })
+      }
+    }
+  }
+
+  joints.sort_by(joint => -joint.depth)
+  Enclosure { stretches, joints }
+}
+
+// The products here are whole numbers that a float holds exactly.
+fn meeting(one: Stretch, other: Stretch) -> Vec2<F64>? {
+  if one.from == other.from or one.from == other.to { return one.from }
+  if one.to == other.from or one.to == other.to { return one.to }
+
+  (along, across, apart) = (one.to - one.from, other.to - other.from, other.from - one.from)
+  turn = along.cross(across)
+  if turn == 0.0 { return none }
+  (part, other_part) = (apart.cross(across) / turn, apart.cross(along) / turn)
+  if 0.0 <= part <= 1.0 and 0.0 <= other_part <= 1.0 { one.from + along * part } else { none }
+}
+
+// How many sheets are missing at `place`.
+pub fn Enclosure.depth_at(self, place: Vec2<F64>) -> Int {
+  // Joined stretches form trees. Each knows whether the way to its parent has an odd count.
+  var parents = List.filled_by(@stretches.size, index => (index, false))
+  for joint in @joints {
+    (first, is_first_odd) = root(edit parents, joint.first)
+    (second, is_second_odd) = root(edit parents, joint.second)
+    is_joint_odd = passes_east(@stretches[joint.first].from, joint.place, place)
+      != passes_east(@stretches[joint.second].from, joint.place, place)
+    is_odd = is_joint_odd != (is_first_odd != is_second_odd)
+    if first != second { parents[first] = (second, is_odd) } else if is_odd { return joint.depth }
+  }
+
+  0
+}
+
+fn root(edit parents: [(Int, Bool)], start: Int) -> (Int, Bool) {
+  var at = start, is_odd = false
+  while parents[at].0 != at {
+    // Skipping a generation keeps the trees shallow.
+    (parent, is_step_odd) = parents[at]
+    parents[at] = (parents[parent].0, is_step_odd != parents[parent].1)
+    is_odd = is_odd != parents[at].1
+    at = parents[at].0
+  }
+
+  (at, is_odd)
+}
+
+fn passes_east(from: Vec2<F64>, to: Vec2<F64>, place: Vec2<F64>) -> Bool {
+  (from.y > place.y) != (to.y > place.y)
+    and from.x + (place.y - from.y) * (to.x - from.x) / (to.y - from.y) > place.x
+}
+
+// Where cuts cross, which is where the smallest pockets are.
+pub fn Enclosure.crossings(self) -> List<Vec2<F64>> {
+  @joints
+    .filter(
+      joint => not [@stretches[joint.first].from, @stretches[joint.first].to].has(joint.place)
+    )
+    .map(joint => joint.place)
+}
+
+// A hole's corners are rounded to the grid, so this close to a cut, either answer is right.
+pub fn Enclosure.is_on_a_cut(self, place: Vec2<F64>) -> Bool {
+  @stretches.any(stretch => {
+    (along, apart) = (stretch.to - stretch.from, place - stretch.from)
+    part = (apart.dot(along) / max(along.length_squared(), 1.0)).clamp(0.0, 1.0)
+    (apart - along * part).length() < 1.0
+  })
+}
+
+test "three open cuts enclose a triangle, as deep as the shallowest" {
+  cuts = [(-2, 0, 12, 0, 5), (0, -2, 0, 12, 3), (11, -1, -1, 11, 7)].map(
+    ((x1, y1, x2, y2, depth)) => Cut {
+      path: [Point { x: x1, y: y1 }, Point { x: x2, y: y2 }],
+      depth,
+    }
+  )
+  expect Enclosure(cuts).depth_at(vec2(2.5, 2.5)) == 3
+  expect Enclosure(cuts).depth_at(vec2(-1.5, 2.5)) == 0
+  expect Enclosure(cuts[..2]).depth_at(vec2(2.5, 2.5)) == 0
+}
