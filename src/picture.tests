@@ -1,5 +1,10 @@
+import random
+import vectors { vec2 }
 import ./caddie
+import ./enclosure { Cut, Enclosure }
+import ./samples
 import ./script
+import ./viewer { Place }
 
 fn drawn(source: Str) -> Text {
   plan = script.parse(source)
@@ -32,4 +37,67 @@ test "the caption has the title, escaped, and names the line that hit her" {
   picture = drawn("call it \"<Fish & Chips>\"\nswing\nwait 116\nswing")
   expect picture.count("&lt;Fish &amp; Chips&gt;") == 2
   expect picture.contains("She was hit by ball 1, the driver from line 2.")
+}
+
+test "each loop that a frozen round has closed shows the sheet below" {
+  // Two balls have each gone twice round a loop, on opposite sides. Their cuts don't meet.
+  drawing = viewer.view(drawn("""
+    papers #111111 #222222
+    hook it 179, swing, aim at 180, swing, wait 118
+    keep it straight, aim at 115.5, swing
+    """))
+  expect drawing.colour_at(vec2(0.0, -300.0)) == "#222222"
+  expect drawing.colour_at(vec2(0.0, 300.0)) == "#222222"
+  expect drawing.colour_at(vec2(300.0, 0.0)) == "#111111"
+}
+
+fn in_millimetres(path: [Point]) -> List<Place> {
+  path.map(point => vec2(F64(point.x), F64(point.y)) / 100.0)
+}
+
+fn expect_same_lines(drawn: [List<Place>], wanted: [List<Point>]) {
+  expect drawn.map(line => line.size) == wanted.map(line => line.size)
+  for index, line in wanted {
+    for at, place in in_millimetres(line) { expect (drawn[index][at] - place).length() < 1e-6 }
+  }
+}
+
+// What a viewer sees is compared with what the cuts enclose, and not with the holes that we found.
+fn expect_shows_the_stack(source: Str, seed: u64) {
+  (drawing, layers) = (viewer.view(drawn(source)), stack.layers(samples.played(source)))
+  colours = script.parse(source).papers
+  var cuts = List<Cut>(), scores = List<(viewer.Shape, Int)>()
+  for depth, layer in layers {
+    paper = drawing.shapes.filter(shape => shape.ids.has("sheet{depth + 1}"))
+    lines = drawing.shapes.filter(shape => shape.get("clip-path") == "url(#left{depth + 1})")
+    expect paper.size == 1 and (paper + lines).all(shape => shape.get("stroke") != "none")
+    expect_same_lines(paper[0].outlines[1..], layer.holes)
+    expect_same_lines(lines.flat_map(line => line.outlines), layer.scores)
+    for line in lines { scores.push((line, depth)) }
+    for path in layer.scores { cuts.push(Cut { path, depth }) }
+  }
+
+  model = Enclosure(cuts)
+  var rng = random.new(seed)
+  for _ in 0..40 {
+    // Within 190 mm of the centre, the golfer and her club may be in front.
+    angle = rng.float() * 6.28
+    place = vec2(angle.cos(), angle.sin()) * (190.0 + rng.float() * 309.0)
+    if model.is_on_a_cut(place * 100.0) { continue }
+    missing = model.depth_at(place * 100.0)
+    expect drawing.colour_at(place) == colours[missing].hex()
+
+    // A score falls out with the paper that it's on.
+    for (line, depth) in scores {
+      expect drawing.is_unclipped(line, place) == (missing <= depth)
+    }
+  }
+}
+
+test "a finished picture shows the first sheet that's left, and every cut" (seed: u64) {
+  expect_shows_the_stack(samples.finished(seed), seed)
+}
+
+test "a frozen picture shows the first sheet that's left, and every cut" (seed: u64) {
+  expect_shows_the_stack(samples.frozen(seed), seed)
 }
