@@ -1,5 +1,7 @@
 import ./caddie
+import ./samples
 import ./script
+import ./viewer { Shape }
 
 fn scene_of(source: Str) -> Text { scene(caddie.play(script.parse(source))).text() }
 
@@ -29,4 +31,105 @@ fn length(strip: [Vec2<F64>]) -> F64 {
 
 test "a closer shave leaves a longer curl" (gap: u16) {
   expect length(curl(gap)) > length(curl(Int(gap) + 100))
+}
+
+fn view_of(source: Str) -> List<Shape> { viewer.view(scene_of(source)).shapes }
+
+fn centre(circle: Shape) -> Vec2<F64> {
+  (circle.outlines[0][0] + circle.outlines[0][circle.outlines[0].size / 2]) / 2.0
+}
+
+// The balls in the air are the only shapes that can be seen through.
+fn is_in_the_air(shape: Shape) -> Bool { shape.style.has("opacity") }
+
+test "each ball is drawn where it had got to when the clock stopped" (seed: u64) {
+  for source in [samples.finished(seed), samples.frozen(seed)] {
+    (played, drawn) = (samples.played(source), view_of(source).filter(is_in_the_air))
+    expect drawn.size == played.balls.size
+    for index, ball in played.balls {
+      place = ball.swing.shot.position(played.clock - ball.struck_at)
+      expect (centre(drawn[index]) - place).length() < 0.01 and drawn[index].get("r") == "3.5"
+    }
+  }
+}
+
+// From the closest that there can be without a hit, to the far side of the planet.
+const shaves = ["115.61", "115", "114", "100"]
+
+fn shaved_after(seconds: Str) -> Text { "swing, wait {seconds}, swing" }
+
+test "the curl in the picture hangs from her visor, and is shorter after each wider shave" {
+  var longest = F64.infinity()
+  for seconds in shaves {
+    shapes = view_of(shaved_after(seconds))
+    strips = shapes.filter(shape => shape.ids.has("curl")).map(shape => shape.outlines[0])
+    expect shapes.any(shape => shape.get("fill") == visor_colour and shape.covers(strips[0][0]))
+    expect length(strips[0]) < longest - 1.0
+    longest = length(strips[0])
+  }
+}
+
+test "a frozen round has the curl from the swings that she finished" {
+  curl_in = each(("swing, wait 116, swing", false), ("swing, swing, wait 115, swing", true))
+  expect samples.played(curl_in.0).hit is not none
+  expect view_of(curl_in.0).any(shape => shape.ids.has("curl")) == curl_in.1
+}
+
+test "at the last putt, she and everything on the planet are below every orbit" {
+  for shape in view_of(each("swing", shaved_after(shaves[0]), shaved_after(shaves[3]))) {
+    if is_in_the_air(shape) { continue }
+    ink = (shape.get("stroke-width").to_float() else panic("the scene sets a width")) / 2.0
+    for point in shape.outlines.join([]) { expect point.length() + ink < 120.0 - 3.5 }
+  }
+}
+
+// Her head and her shirt, which are all that a ball can hit. The rest of her is either below the
+// orbits, or is one of the parts that NOTES.md lets off.
+fn head_and_shirt(shapes: [Shape]) -> List<Shape> {
+  hers = shapes.filter(shape => shape.ids.has("standing"))
+  head_shape = hers.first_where(shape => shape.tag == "circle" and shape.get("r") == "13")
+  shirt = hers.first_where(shape => shape.get("fill") == "#1f9fb0")
+  [head_shape else panic("she has a head"), shirt else panic("she has a shirt")]
+}
+
+// The space that a viewer sees between her and a ball, in millimetres.
+fn space_to(body: [Shape], ball: Vec2<F64>) -> F64 {
+  if body.any(shape => shape.covers(ball)) { return -3.5 }
+  var nearest = F64.infinity()
+  for point in body.flat_map(shape => shape.outlines[0]) {
+    nearest = min(nearest, (point - ball).length())
+  }
+
+  nearest - 3.5
+}
+
+// The post is as wide as her head all the way down, and her neck is narrower than that.
+const slack_at_her_neck = 4.0
+
+test "on her feet, she's drawn in the shape that the balls have to miss" {
+  source = "aim at 114, swing, wait 116, swing"  // This has her at the top of the planet.
+  body = head_and_shirt(view_of(source))
+  for x in -40..=40 {
+    for y in -180..=-110 {
+      ball = vec2(F64(x), F64(y))
+      if ball.length() < 120.0 { continue }
+      (seen, measured) = (space_to(body, ball), F64(golfer.clearance(ball)) / 1000.0)
+      if measured > 0.0 { expect seen > -0.1 } else { expect seen < slack_at_her_neck }
+      if y < -144 and measured > 0.0 { expect seen.is_near(measured, 0.1) }
+    }
+  }
+}
+
+test "wherever she's hit, the ball is drawn against her, and her own is still on the tee" (
+  seed: u64,
+) {
+  (played, shapes) = (samples.played(samples.frozen(seed)), view_of(samples.frozen(seed)))
+  hit = played.hit else panic("the sample is frozen")
+  culprit = shapes.first_where(shape => shape.ids.has("culprit")) else panic("a ball is marked")
+  expect (centre(culprit) - centre(shapes[hit.ball])).length() < 0.01
+  expect space_to(head_and_shirt(shapes), centre(culprit)) < slack_at_her_neck
+  expect shapes.any(
+    shape => shape.get("r") == "3.5"
+      and (centre(shape) - hit.during.shot.position(0)).length() < 0.01
+  )
 }
