@@ -8,6 +8,7 @@ import ./caddie
 import ./card
 import ./murmur { Mistake }
 import ./picture
+import ./round { Round }
 import ./script
 
 // Plays a round of golf on a tiny planet, and draws what its misses cut, as SVG. With no ROUND, it
@@ -42,10 +43,16 @@ fn read_round(options: Options) -> Text {
   bytes.into_text() else fail Unreadable.not_text
 }
 
-fn draw(options: Options) -> u8 {
-  plan = script.parse(read_round(options))
+// With no clock, file or random number to hand, the same round always draws the same picture.
+fn play_and_draw(source: Str) -> (Round, Text) uses nothing {
+  plan = script.parse(source)
   played = caddie.play(plan)
   svg = picture.svg(played, plan.title, plan.papers)
+  (played, svg)
+}
+
+fn draw(options: Options) -> u8 {
+  (played, svg) = play_and_draw(read_round(options))
   io.save_or_print(options.out?.path(), add => add(svg)) catch e {
     return complain(exit_not_written, "the picture wasn't written: {e}")
   }

@@ -1,5 +1,7 @@
 // These tests run the real main on a simulated machine.
+import vectors { vec2 }
 import server/scenarios { CommandResult, run_command }
+import ./viewer
 
 const unlucky = "swing\nwait 116\nswing\n"
 
@@ -54,6 +56,16 @@ test "the picture is printed or saved, and is the same each time" with scenarios
     expect printed.starts_with("<svg ") and printed.ends_with("</svg>\n")
     expect run_command("unlucky.round -o out.svg").stdout == ""
     expect scenarios.read_file("out.svg") == printed
+  })
+}
+
+test "the picture has the round's own title, papers and scorecard" with scenarios {
+  with_tool(() => {
+    run = run_command("", input: "call it \"Lily\", papers #123456 #abcdef\n{unlucky}")
+    expect run.stdout.contains("<title>Lily</title>")
+    expect viewer.view(run.stdout).colour_at(vec2(400.0, 400.0)) == "#123456"
+    expect run.stderr.contains("from line 2.")
+    expect run.stderr.lines().all(line => run.stdout.contains(">{line}</text>"))
   })
 }
 
