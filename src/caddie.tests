@@ -48,6 +48,8 @@ test "a shot that she can't play names the line that spoiled it" {
   expect complaint("slice it 181\nwait for a gap") == "1: she can slice it 180 at most"
   expect complaint("give it 81 more\nswing")
     == "1: she can give it from 130 to 480, and this comes to 481"
+  expect complaint("give it 140\ngive it 11 less\nswing")
+    == "2: she can give it from 130 to 480, and this comes to 129"
   expect complaint("club up\nswing") == "1: the bag only runs from the driver down to the wedge"
   expect complaint("give it 90000000000000000 more 200 times") == "1: that's more than I can count"
   expect complaint("wait 40000000000000000 2 times") == "1: that's longer than my watch can count"
@@ -67,6 +69,7 @@ test "a long chain of routines doesn't overflow the stack" {
   var source = "remember r0, swing, that's it\n"
   for n in 1..=1500 { source.add("remember r{n}, play r{n - 1}, that's it\n") }
   expect complaint("{source}play r1500").ends_with(script.too_deep)
+  expect complaint("{source}play r1000").ends_with(script.too_deep)
   expect played("{source}play r999").balls.size == 1
 }
 

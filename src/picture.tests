@@ -1,3 +1,4 @@
+import html
 import random
 import vectors { vec2 }
 import ./caddie
@@ -49,6 +50,26 @@ test "each loop that a frozen round has closed shows the sheet below" {
   expect drawing.colour_at(vec2(0.0, -300.0)) == "#222222"
   expect drawing.colour_at(vec2(0.0, 300.0)) == "#222222"
   expect drawing.colour_at(vec2(300.0, 0.0)) == "#111111"
+}
+
+test "she and her planet are in front of the paper" {
+  // Her shirt is low and to the left when she crouches, and this frozen round has her at the top.
+  (source, shirt) =
+    each(("swing", vec2(-15.0, -70.0)), ("aim at 114, swing, wait 116, swing", vec2(7.0, -105.0)))
+  drawing = viewer.view(drawn(source))
+  expect drawing.colour_at(shirt) == "#1f9fb0"
+  expect drawing.colour_at(vec2(35.0, 0.0)) == "#3f9a55"
+}
+
+test "the whole paper is in view, with the scorecard below it" {
+  tags = html.tokens(drawn("swing, wait 116, swing"))
+    .filter_map(token => if token is :start(tag) { copy tag } else { none })
+  [left, top, width, height] =
+    viewer.numbers(tags[0].get("viewbox") else "") else panic("the picture has a view box")
+  expect max(left, top) <= -500.0 and min(left + width, top + height) >= 500.0
+
+  baselines = tags.filter(tag => tag.name == "text").filter_map(tag => tag.get("y")?.to_float())
+  expect baselines.size == 3 and baselines.all(y => 530.0 < y < top + height)
 }
 
 fn in_millimetres(path: [Point]) -> List<Place> {

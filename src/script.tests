@@ -66,6 +66,11 @@ test "a round can choose its title and its papers" {
   expect complaint("2 times: papers frost") == "1: this can't go inside a routine or a repeat"
 }
 
+test "the last title and the last papers count" {
+  script = parse("call it \"One\", papers frost, swing, call it \"Two\", papers garden")
+  expect script.title == "Two" and script.papers == Pack.garden.papers()
+}
+
 test "\"second\" is a unit in a wait, and a word in a routine's name" {
   expect actions("wait a second, wait 1 second, wait 2") == [:wait(100), :wait(100), :wait(200)]
   expect actions(

@@ -16,6 +16,12 @@ test "a shape drops out once, along with the cuts inside it" {
   expect holes_of([square(0, 2), square(5, 9)]).size == 2
 }
 
+test "each of many separate shapes drops out, in whatever order they were cut" {
+  lows = [40, 0, 70, 20, 60, 10, 50, 30]
+  expect holes_of(lows.map(low => square(low, low + 5)))
+    == lows.sorted().map(low => copy square(low, low + 5).first_items(4))
+}
+
 test "three open cuts drop the triangle between them" {
   expect holes_of([[(-2, 0), (12, 0)], [(0, -2), (0, 12)], [(11, -1), (-1, 11)]]) == [
     [

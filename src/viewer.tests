@@ -89,7 +89,7 @@ fn arc(centre: Place, radius: F64, start: F64, sweep: F64) -> List<Place> {
 }
 
 // A number also ends where the next one's sign begins.
-fn numbers(text: Str) -> List<F64> { text.replace("-", " -").words().map(word => number(word)) }
+pub fn numbers(text: Str) -> List<F64> { text.replace("-", " -").words().map(word => number(word)) }
 
 fn path_outlines(data: Str) -> List<List<Place>> {
   var outlines = List<List<Place>>(), pen = vec2(0.0, 0.0), smooth = pen, rest = data
