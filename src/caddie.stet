@@ -152,6 +152,8 @@ fn Caddie.swing(self, line: Int) -> Swing {
   Swing { shot: @shot(), depth, cue: Cue { line, via: @via.reversed() } }
 }
 
+// A hit can end a round part way through its steps, or a repeat. These two say that the swings up
+// to there are the start of all that were called for.
 proof fn calls_for_more(plan: Script, steps: [Step], done: Int, via: [Int], nesting: Int) {
   require 0 <= done <= steps.size
 
@@ -161,7 +163,6 @@ proof fn calls_for_more(plan: Script, steps: [Step], done: Int, via: [Int], nest
 
   if done < steps.size {
     calls_for_more(plan, steps[..steps.size - 1], done, via, nesting)
-    prove steps[..steps.size - 1][..done] == steps[..done]
   }
 }
 

@@ -68,10 +68,10 @@ pub proof fn retraces(shot: Shot, age: Ticks, passes: Int, up: Bearing) {
 
   spec later = age + passes * pass_ticks
   spec sweep = 180 + shot.bend
-  prove later % pass_ticks == age % pass_ticks
   prove later / pass_ticks == age / pass_ticks + passes
+
+  // The extra passes add up to whole turns, so the last skim was at the same bearing.
   prove (passes * sweep) % 360 == 0
-  prove ((later / pass_ticks) % 360 * sweep) % 360 == ((age / pass_ticks) % 360 * sweep) % 360
   prove bearing_of(shot.tee() - up + (later / pass_ticks) % 360 * sweep * 100)
     == bearing_of(shot.tee() - up + (age / pass_ticks) % 360 * sweep * 100)
 }

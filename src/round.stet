@@ -127,15 +127,9 @@ fn nearest_approach(balls: [Ball], shot: Shot, start: Ticks) -> Approach? {
   if nearest.gap <= 0 { return nearest }
   for tick in start..end {
     invariant stays_away(balls, shot, start, tick, nearest.gap)
-    invariant stays_away(balls, shot, start, nearest.tick, nearest.gap + 1)
-    invariant every older in 0..nearest.ball { gap(balls[older], shot, nearest.tick) > nearest.gap }
 
     for index, ball in balls {
       invariant every seen in balls[..index] { gap(seen, shot, tick) >= nearest.gap }
-      invariant stays_away(balls, shot, start, nearest.tick, nearest.gap + 1)
-      invariant every older in 0..nearest.ball {
-        gap(balls[older], shot, nearest.tick) > nearest.gap
-      }
 
       space = gap(ball, shot, tick)
       if space < nearest.gap { nearest = Approach { ball: index, tick, gap: space } }
@@ -227,6 +221,7 @@ pub fn Round.wait_for_gap(edit self, shot: Shot) -> Bool {
 
   period = @seconds_to_repeat()
   for seconds in 0..period {
+    // Every shorter wait has been tried.
     invariant has_no_gap(@balls, shot, @clock, seconds)
 
     start = @clock + seconds * ticks_per_second
