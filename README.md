@@ -86,19 +86,39 @@ longer the curl that's snipped from her visor.
 These are proved, with the space between her and each ball taken every hundredth of a second:
 
 - A swing ends in a hit exactly when a ball touches her during it. The clock stops at the first
-  touch, and the ball that's blamed is touching her then.
-- The closest shave really happened, and no ball came closer in any swing that she finished.
-- If `wait for a gap` finds a gap, that shot is safe to play at once.
+  touch, the oldest ball that's touching her then is blamed, and nothing more is played.
+- The closest shave really happened, no ball came closer in any swing that she finished, and of equal
+  shaves it's the first.
+- A round that has no mistake plays each swing in its script, in order, up to any hit. Each ball
+  carries the line of its `swing`, and those of the routines around it.
+- The scorecard names the ball that's blamed, or else that of the closest shave, with that ball's
+  line.
+- If `wait for a gap` finds a gap, that shot is safe to play at once, and no earlier whole second
+  was. If it gives up, no later one would be. A wait only moves the clock, and never back.
 - Unless she's hit, every ball has had a minute for each of its petals by the last putt, and that
   many passes add up to whole turns round the planet.
+- Each ball has one cut, at its club's depth. It visits the flight every half second, and ends where
+  the ball was when the clock stopped, or where its figure closed.
 
-Working out that space is only tested. So is turning a round's words into those swings, waits and
-the last putt, and so is everything else:
+The compiler also checks that playing and drawing use no clock, file or random number.
 
-- Flights are compared with a step-by-step simulation of the forces, and stay between the tee and
+The proofs start from the parsed script, and stop at the scorecard and each cut's list of points.
+They take on trust where a ball is, how it's rounded to a point, and how far it is from her. They
+don't rule out a panic: ranges and overflow are checked at run time where they aren't proved. The
+rest is only tested:
+
+- **The words.** Generated rounds are compared with a model, for the aim, club, bend and length of
+  each shot, and for its waits. Examples cover the parser, its line numbers and the mistakes.
+- **Flights** are compared with a step-by-step simulation of the forces, and stay between the tee and
   their reach. The drawn cuts are within 0.12 mm of them.
-- What drops out is compared with a flood fill, on generated cuts that overlap and meet.
-- A gap is the earliest one, the right line is named, and mistakes are reported.
-- Each example is drawn twice by the built program, and gives the same bytes.
+- **What drops out** is compared with a flood fill, on generated cuts that overlap and meet, and with
+  a search for loops, on generated rounds both finished and frozen.
+- **The SVG** is read back by a small viewer in the tests. It has every hole and cut, and the colour
+  at a place is that of the first sheet that's left there.
+- **The figures.** Each ball is drawn where it is, and a closer shave has a longer curl. Standing,
+  her head and shirt are within the shape that the balls have to miss, and a ball that hits her is
+  drawn within 4 mm of them. At the last putt, everything on the planet is below the orbits.
+- **The scorecard's** clubs, times and distances, and the lines of the routines that it lists.
+- **Each example** is drawn twice by the built program, and gives the same bytes.
 
-That her portrait matches the shape that the balls have to miss was only checked by eye.
+The tests' viewer doesn't draw shadows, outlines or lettering, so those were only checked by eye.
