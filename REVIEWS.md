@@ -1,0 +1,52 @@
+# Reviews
+
+## 2027-01-06: independent review
+
+### What was tried
+- 1,500 random rounds of 2 to 40 swings, full of repeated and symmetric shots, against a separate
+  program. Every hit, blamed line, shave and cut agreed. The holes agreed with a flood fill, or, where
+  a gap was too narrow for its pixels, with an exact search for loops at sampled places.
+- The round as a file, a link, a redirect and a pipe, and the picture sent to each of those, to a
+  full disk, and back into the program.
+- Odd but allowed words and titles, the largest numbers, and rounds of up to 3,000 balls.
+- Pictures and lettering in Chromium. No input made the program panic.
+
+### Bugs, worst first
+1. **A picture overwrites its own round.** `missing -o x.round < x.round`, or
+   `cat x.round | missing -o x.round`. NOTES.md says that this never happens, so it should be refused,
+   as `missing x.round -o x.round` is. It exited with 0, and the round was gone.
+2. **A title of wide characters is cut off at both ends.** `call it "🌹🌹…"` with 30 roses. The whole
+   title should be under the picture. It was 1,360 mm wide on a mount of 1,120. So were 45 `W`s or 60
+   `m`s, and by the same sum 32 Chinese or Japanese characters would be too wide.
+3. **A routine that she has learned can't be played.** `remember the Étoile: swing, that's it`, and
+   then `play the étoile`. README.md says that capitals don't matter, but it said `I don't know a
+   routine called "étoile" yet`. The same goes for `remember "Lily"` and `play "lily"`. And
+   `remember the times` is accepted, but `play the times` said `expected a number such as 30 or 22.5,
+   but heard "play"`. A name should be either refused or playable.
+4. **A picture that can't be written is blamed on the round.** `missing x.round -o loop`, where
+   `loop` is a link to itself, or with a name of 300 letters. README.md gives that exit code 3, as it
+   gets when the round is on standard input. It exited with 2.
+
+### For the owner to decide
+These are gaps that README.md or NOTES.md names, or where the spec is silent. Each was left as it is.
+- **She can only be hit during a swing.** So `wait for a gap` before each swing makes any round safe,
+  and a round of one miss has no curl. The alternative is orbits low enough to hit her as she crouches.
+- **Cutting a shape twice doesn't deepen it.** `swing, wait 10, swing` still shows the second sheet.
+  The alternative is for each cut to start at the first sheet that's left.
+- **Her hit shape isn't quite her portrait.** `swing, wait 116, swing` is a hit, though a ball at her
+  neck can be drawn up to 4 mm clear of her. A ball through her visor's brim, her ponytail or her club
+  is a miss. And any shave snips the curl, even the 210 mm of `swing, wait 10, swing`. The alternative
+  is to measure to the drawn figure, which would change which rounds are safe.
+- **The last hundredth of a swing isn't looked at.** `swing, wait 115.61, swing` is a shave of
+  0.173 mm, though the ball reaches her by the moment that she ducks. Looking at that moment too would
+  make it a hit.
+- **Nothing limits a round's size.** The rose window takes a fraction of a second. But 200 hooks of 91
+  take up to 12 s and 900 MB, and make an SVG of 70 MB or more. 1,000 of them take 93 s and 3.5 GB.
+  3,000 plain hooks take 34 s, which grows with the square of the count, and an empty repeat of
+  9999999999999 times was still going after 20 s. The alternative is to refuse such rounds.
+- **The shell can still spoil a round.** `missing x.round > x.round` empties it before the program
+  starts, which then draws an empty round and exits with 0. `>> x.round` adds the picture to its end.
+  Refusing an empty round would at least make the first of these noticed.
+- **A word processor's marks aren't understood.** Curly quotes round a title, `…`, `—` and no-break
+  spaces are mistakes that name their line. Lines that end in a lone CR count as one line, so an aside
+  on the first hides the whole round.
