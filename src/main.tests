@@ -78,3 +78,11 @@ test "no file is lost to a picture that can't be drawn" with scenarios {
     expect run_command("unlucky.round -o nowhere/out.svg").exit_code == 3
   })
 }
+
+test "a round on standard input isn't overwritten by its picture" with scenarios {
+  with_tool(() => {
+    expect run_command("-o unlucky.round", input: unlucky)
+      == CommandResult { exit_code: 2, stderr: "missing: the picture would overwrite the round\n" }
+    expect scenarios.read_file("unlucky.round") == unlucky
+  })
+}
