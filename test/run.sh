@@ -31,3 +31,35 @@ expect_text err 'no such file or folder'
 
 expect_exit 0 "$PROGRAM" --help
 expect_text out usage
+
+# However the round comes in, and whatever name the picture is given, the round is still there
+# afterwards. Any other file is replaced, even one that's as long as the round.
+ways='named linked redirected piped substituted'
+named() { "$PROGRAM" kept -o "$1"; }
+linked() { "$PROGRAM" soft -o "$1"; }
+redirected() { "$PROGRAM" -o "$1" < kept; }
+piped() { cat kept | "$PROGRAM" -o "$1"; }
+substituted() { cat kept | "$PROGRAM" /dev/stdin -o "$1"; }
+
+lost=
+for way in $ways; do
+  for name in kept ./kept "$PWD/kept" soft hard; do
+    cp safe kept; ln -sf kept soft; ln -f kept hard
+    code=0
+    $way "$name" 2> err || code=$?
+    if [ "$code" != 2 ] || ! cmp -s safe kept || ! cmp -s safe "$name"; then
+      lost="$lost $way:$name"
+    fi
+  done
+
+  cp safe kept
+  tr 1 2 < safe > other
+  expect_exit 0 $way other
+  expect_text other '</svg>'
+done
+[ -z "$lost" ] || { echo "the round wasn't protected from:$lost"; exit 1; }
+
+# An empty round has nothing to lose, so it can be drawn into a new, empty file.
+: > blank
+expect_exit 0 "$PROGRAM" -o blank < /dev/null
+expect_text blank '</svg>'
