@@ -39,4 +39,6 @@
 - `call it`, `papers` and `remember` can't go inside a routine or a repeat. The last title and the
   last papers count.
 - Repeats and routines nest at most 1,000 deep.
-- A round with a mistake writes no picture, and a picture never overwrites its own round.
+- A round with a mistake writes no picture.
+- `-o` never overwrites the picture's own round, or an exact copy of it, even if the round came from
+  standard input. The shell's `>` empties a file before the program starts, so it can't be stopped.

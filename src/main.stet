@@ -51,9 +51,22 @@ fn play_and_draw(source: Str) -> (Round, Text) uses nothing {
   (played, svg)
 }
 
+// A round that comes down a pipe has no name, so we know its file by what's in it.
+fn holds_round(path: Path, source: Str) -> Bool {
+  if source.is_empty() or io.stat(path) is not some(stat) { return false }
+  stat.kind is :file and stat.size == source.size and io.read(path) == source.bytes
+}
+
+fn save(options: Options, source: Str, svg: Str) {
+  if options.out is some(out) and holds_round(out.path(), source) { fail Unreadable.is_also_output }
+
+  io.save_or_print(options.out?.path(), add => add(svg))
+}
+
 fn draw(options: Options) -> u8 {
-  (played, svg) = play_and_draw(read_round(options))
-  io.save_or_print(options.out?.path(), add => add(svg)) catch e {
+  source = read_round(options)
+  (played, svg) = play_and_draw(source)
+  save(options, source, svg) catch io.Error(e) {
     return complain(exit_not_written, "the picture wasn't written: {e}")
   }
 
