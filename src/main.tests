@@ -86,3 +86,9 @@ test "a round on standard input isn't overwritten by its picture" with scenarios
     expect scenarios.read_file("unlucky.round") == unlucky
   })
 }
+
+test "a picture that's out of reach exits with 3" with scenarios {
+  with_tool(() => {
+    expect run_command("unlucky.round -o {"a".repeat(300)}").exit_code == 3
+  })
+}
