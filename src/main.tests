@@ -92,3 +92,19 @@ test "a picture that's out of reach exits with 3" with scenarios {
     expect run_command("unlucky.round -o {"a".repeat(300)}").exit_code == 3
   })
 }
+
+test "whatever stops the picture from being written, the round isn't blamed" with scenarios {
+  round = each("unlucky.round", "")
+  out = each("nowhere/out.svg", "unlucky.round/out.svg", "folder", "locked/out.svg", "full.svg")
+  with_tool(() => {
+    scenarios.main_host().edit_disk(disk => {
+      disk.write_file("folder/other", "")
+      disk.write_file("locked/out.svg", "")
+      disk.denied = ["locked", "locked/out.svg"]
+      if out == "full.svg" { disk.free_bytes = 0 }
+    })
+
+    run = run_command("{round} -o {out}", input: unlucky)
+    expect run.exit_code == 3 and run.stderr.starts_with("missing: the picture wasn't written: ")
+  })
+}
