@@ -25,7 +25,7 @@ const exit_hit: u8 = 1
 const exit_unplayable: u8 = 2
 const exit_not_written: u8 = 3
 
-table Unreadable | message: Str {
+table Refusal    | message: Str {
   not_text       | "the round isn't UTF-8 text"
   is_also_output | "the picture would overwrite the round"
 }
@@ -35,12 +35,8 @@ fn complain(exit_code: u8, message: Str) -> u8 {
 }
 
 fn read_round(options: Options) -> Text {
-  if options.round is some(round) and options.out is some(out) {
-    if io.is_same_file(round.path(), out.path()) { fail Unreadable.is_also_output }
-  }
-
   bytes = io.reader_or_stdin(options.round?.path()).read_all()
-  bytes.into_text() else fail Unreadable.not_text
+  bytes.into_text() else fail Refusal.not_text
 }
 
 // With no clock, file or random number to hand, the same round always draws the same picture.
@@ -51,15 +47,17 @@ fn play_and_draw(source: Str) -> (Round, Text) uses nothing {
   (played, svg)
 }
 
-// A round that comes down a pipe has no name, so we know its file by what's in it.
-fn holds_round(path: Path, source: Str) -> Bool {
-  if source.is_empty() or io.stat(path) is not some(stat) { return false }
-  stat.kind is :file and stat.size == source.size and io.read(path) == source.bytes
+fn would_overwrite_round(options: Options, source: Str) -> Bool {
+  out = options.out?.path() else return false
+  if options.round is some(round) and io.is_same_file(round.path(), out) { return true }
+
+  // A round that comes down a pipe has no name, so we know its file by what's in it.
+  if source.is_empty() or io.stat(out) is not some(stat) { return false }
+  stat.kind is :file and stat.size == source.size and io.read(out) == source.bytes
 }
 
 fn save(options: Options, source: Str, svg: Str) {
-  if options.out is some(out) and holds_round(out.path(), source) { fail Unreadable.is_also_output }
-
+  if would_overwrite_round(options, source) { fail Refusal.is_also_output }
   io.save_or_print(options.out?.path(), add => add(svg))
 }
 
@@ -79,7 +77,7 @@ fn main() -> u8 {
   draw(options) catch failure {
     match failure {
       io.Error(e) => complain(exit_unplayable, "{e}")
-      Unreadable(why) => complain(exit_unplayable, why.message)
+      Refusal(why) => complain(exit_unplayable, why.message)
       Mistake(mistake) => complain(exit_unplayable, "line {mistake.line}: {mistake.message}")
     }
   }
