@@ -77,3 +77,10 @@ test "\"second\" is a unit in a wait, and a word in a routine's name" {
     "remember the nine, that's it, remember the second nine, that's it, play the second nine"
   ) == [:play(1)]
 }
+
+test "capitals don't matter in a routine's name" {
+  expect actions("remember the Étoile, that's it, play the étoile") == [:play(0)]
+  expect actions("remember \"Lily\", that's it, play \"lily\"") == [:play(0)]
+}
+
+expect complaint("remember the times, that's it").starts_with("1: a routine's name can't")
