@@ -1,3 +1,5 @@
+import unicode
+
 fn actions(source: Str) -> List<Action> { parse(source).steps.map(step => step.action) }
 
 // The line and the message of what's wrong with `source`.
@@ -84,3 +86,26 @@ test "capitals don't matter in a routine's name" {
 }
 
 expect complaint("remember the times, that's it").starts_with("1: a routine's name can't")
+
+// Words from other alphabets, and words that mean something else to the parser.
+const name_words = `petal étoile größe роза ανθός 花 "lily" 2 2.5 times play remember swing call papers that's`.words()
+  .map(word => Text(word))
+
+test "a routine is either refused as it's learned, or played by its name in any capitals" {
+  (first, last) = (each(name_words + ["the"]), each(name_words))
+  name = "{first} {last}"
+  learned = "remember other, that's it\nremember {name}, that's it\n"
+  if last == "times" {
+    expect complaint(learned).starts_with("2: a routine's name can't")
+    return
+  }
+
+  for said in [name, unicode.upper(name), unicode.nfd(name)] {
+    expect actions("{learned}play {said}") == [:play(1)]
+    expect actions("{learned}play {said} 3 times")
+      == [:repeat(3, [Step { line: 3, action: :play(1) }])]
+    expect complaint("{learned}remember {said}, that's it").starts_with("3: I already know")
+  }
+}
+
+expect actions("remember rose, that's it, remember rosé, that's it, play ROSÉ") == [:play(1)]
