@@ -38,6 +38,7 @@
 - Nothing after a hit is played, but the whole round must still parse.
 - `call it`, `papers` and `remember` can't go inside a routine or a repeat. The last title and the
   last papers count.
+- A routine's name can't end in "times". Capitals don't matter in it, in any alphabet, but accents do.
 - Repeats and routines nest at most 1,000 deep.
 - A round with a mistake writes no picture.
 - `-o` never overwrites the picture's own round, or an exact copy of it, even if the round came from

@@ -3,7 +3,7 @@
 // Something wrong with a round, which stops it from being drawn.
 pub data Mistake { line: Int, message: Text }
 
-// `words` are in lower case, apart from one in quotes, which keeps its opening quote.
+// A to Z are in lower case in `words`, apart from in a quoted one, which keeps its opening quote.
 pub data Phrase { line: Int, words: List<Text> }
 
 const soothing = Set.of(

@@ -1,4 +1,5 @@
 // Reads the text of a round into the steps that it asks for.
+import unicode
 import ./clubs { Club }
 import ./flight { Bearing, Ticks, bearing_of }
 import ./murmur { Phrase }
@@ -39,7 +40,7 @@ type Parser {
   phrases: [Phrase],
   next: Size = 0,
   script: Script = Script {},
-  routine_numbers: Map<Text, Size> = Map(),
+  routine_numbers: Map<Text, Size> = Map(),  // by the name_key of each name
 }
 
 pub fn parse(source: Str) -> Script {
@@ -72,16 +73,17 @@ fn Parser.remember(edit self, phrase: Phrase) {
     fail phrase.mistake("a routine needs a name, as in \"remember the petal\"")
   }
 
-  if phrase.words is [.., _, _, "times"] {
+  if phrase.words is [.., "times"] {
     fail phrase.mistake("a routine's name can't end in \"times\", or I'd take it for a repeat")
   }
 
-  if @routine_numbers.has(name) {
+  key = unicode.name_key(name)
+  if @routine_numbers.has(key) {
     fail phrase.mistake("I already know a routine called \"{name}\"")
   }
 
   steps = @block(phrase, 1)
-  @routine_numbers[name] = @script.routines.size
+  @routine_numbers[key] = @script.routines.size
   @script.routines.push(steps)
 }
 
@@ -138,7 +140,7 @@ fn Parser.action(self, phrase: Phrase) -> Action {
 
 fn Parser.routine_number(self, phrase: Phrase) -> Size {
   name = phrase.words[1..].join(" ")
-  @routine_numbers.get(name)
+  @routine_numbers.get(unicode.name_key(name))
     else fail phrase.mistake("I don't know a routine called \"{name}\" yet")
 }
 
