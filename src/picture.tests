@@ -122,3 +122,16 @@ test "a finished picture shows the first sheet that's left, and every cut" (seed
 test "a frozen picture shows the first sheet that's left, and every cut" (seed: u64) {
   expect_shows_the_stack(samples.frozen(seed), seed)
 }
+
+// The size of the title, and of each line of the scorecard.
+fn font_sizes(picture: Str) -> List<F64> {
+  html.tokens(picture)
+    .filter_map(token => if token is :start(tag) { tag.get("font-size")?.to_float() } else { none })
+}
+
+const mount_width = 1120.0
+
+test "a title of thirty roses isn't cut off" {
+  // An emoji is 1.25 times as wide as its font's size.
+  expect 30.0 * 1.25 * font_sizes(drawn("call it \"{"🌹".repeat(30)}\""))[0] < mount_width
+}
