@@ -135,3 +135,83 @@ test "a title of thirty roses isn't cut off" {
   // An emoji is 1.25 times as wide as its font's size.
   expect 30.0 * 1.25 * font_sizes(drawn("call it \"{"🌹".repeat(30)}\""))[0] < mount_width
 }
+
+// Widths in hundredths of the font's size, as Chromium measured them. Each is the most that it took
+// in Liberation Serif or DejaVu Serif, upright or italic. 花 is a full square, as Chinese always
+// is.
+const glyphs: List<(Text, Int)> = [
+  ("'", 27),
+  ("j", 31),
+  (" ,.il", 32),
+  (`-/:;\|`, 34),
+  ("f", 37),
+  ("()[]", 39),
+  ("!It", 40),
+  ("J", 44),
+  ("r", 48),
+  ("*_", 50),
+  ("s", 51),
+  ("z", 53),
+  ("?", 54),
+  ("cvxy", 56),
+  ("eé", 59),
+  ("ao", 60),
+  ("k", 61),
+  (`$0123456789bdghnpqu{}`, 64),
+  ("Lя", 66),
+  ("PT", 67),
+  ("FSZ", 69),
+  ("AVXY", 72),
+  ("BE", 73),
+  ("KR", 75),
+  ("C", 77),
+  ("DG", 80),
+  ("OQ", 82),
+  ("#+<=>U^~", 84),
+  ("w", 86),
+  ("H", 87),
+  ("N", 88),
+  ("&", 89),
+  ("æ", 94),
+  ("%mш", 95),
+  ("@—…花", 100),
+  ("M", 102),
+  ("W", 103),
+  ("Œж", 114),
+  ("Ю", 119),
+  ("🌹⛳", 125),
+]
+
+fn width(text: Str, font_size: F64) -> F64 {
+  hundredths = text.char_list().sum(char => {
+    glyph = glyphs.first_where(((chars, _)) => chars.char_list().has(char))
+      else panic("{char} hasn't been measured")
+    glyph.1
+  })
+
+  F64(hundredths) / 100.0 * font_size
+}
+
+// Each line fits, and is only set smaller than usual if it would take a good part of the width.
+fn expect_caption_fits(title: Str, scorecard: [Text]) {
+  sizes = font_sizes(caption(title, scorecard).text())
+  for at, line in [Text(title)] + scorecard {
+    usual = if at == 0 { 36.0 } else { 18.0 }
+    expect width(line, sizes[at]) < mount_width
+    expect sizes[at] == usual or (sizes[at] < usual and width(line, sizes[at]) > mount_width / 3.0)
+  }
+}
+
+test "a line of any one character fits under the picture" {
+  for char in glyphs.map(glyph => glyph.0).join("").char_list() {
+    for count in [1, 30, 50, 100, 400] {
+      line = "{char}".repeat(count)
+      expect_caption_fits(line, [line])
+    }
+  }
+}
+
+test "any mixture of characters fits under the picture" (runs: List<(u8, u8)>) {
+  line = runs.map(((glyph, count)) => glyphs[glyph % glyphs.size].0.repeat(count % 8)).join("")
+  expect_caption_fits(line, [line])
+}
