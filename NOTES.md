@@ -40,6 +40,7 @@
   last papers count.
 - A routine's name can't end in "times". Capitals don't matter in it, in any alphabet, but accents do.
 - Repeats and routines nest at most 1,000 deep.
+- A long title or scorecard line is set smaller, so that all of it fits under the picture.
 - A round with a mistake writes no picture.
 - `-o` never overwrites the picture's own round, or an exact copy of it, even if the round came from
   standard input. The shell's `>` empties a file before the program starts, so it can't be stopped.

@@ -78,7 +78,21 @@ fn caption(title: Str, scorecard: [Text]) -> Html {
     """
 }
 
-// Long text is set smaller, to fit under the picture. A letter is about half as wide as it's high.
+// The mount is 1,120 wide.
+const caption_width = 1080.0
+
+// Long text is set smaller, to fit under the picture.
 fn font_size(text: Str, usual: F64) -> Text {
-  min(usual, 1800.0 / F64(text.char_count() + 1)).to_fixed(2)
+  width = F64(text.char_list().sum(widest)) / 100.0
+  (if width * usual <= caption_width { usual } else { caption_width / width }).to_fixed(2)
+}
+
+// In hundredths of the font's size. The viewer chooses the font, so we allow for a wide one.
+table widest(char: Char) -> Int {
+  ' ' or ',' or '.' or ':' or '(' or ')' or '\'' or '-' => 40
+  'f' or 'i' or 'j' or 'l' or 't' or 'I' => 40
+  'm' or 'w' or 'M' or 'W' or '%' or '@' => 103
+  'a'..='z' or '0'..='9'                 => 64
+  '!'..='~'                              => 89
+  else                                   => 125
 }
