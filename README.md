@@ -54,9 +54,9 @@ can't be read or has a mistake, and 3 if the picture can't be written.
 | `papers frost`, `papers #10182e #f3e6c4` | use a pack (cathedral, garden, sunrise, frost or harvest), or colours from the top sheet down, which repeat to make 11 |
 
 She starts with the driver, aimed at 0, straight, giving it 400, on cathedral papers. A phrase ends
-at a new line, at punctuation, or at `and` or `then`. Capitals don't matter, and these words are only
-there to soothe: *a, an, the, your, it, at, for, now, just, please, easy, nice, gently, steady,
-there, degrees*.
+at a new line, at any of `. , ; : ! ?`, or at `and` or `then`. Capitals don't matter, and these words
+are only there to soothe: *a, an, the, your, it, at, for, now, just, please, easy, nice, gently,
+steady, there, degrees*.
 
 ## The course
 
@@ -89,36 +89,36 @@ These are proved, with the space between her and each ball taken every hundredth
   touch, the oldest ball that's touching her then is blamed, and nothing more is played.
 - The closest shave really happened, no ball came closer in any swing that she finished, and of equal
   shaves it's the first.
-- A round that has no mistake plays each swing in its script, in order, up to any hit. Each ball
-  carries the line of its `swing`, and those of the routines around it.
-- The scorecard names the ball that's blamed, or else that of the closest shave, with that ball's
-  line.
+- Unless a round is refused, each of its swings is played, in order, up to any hit. Each ball carries
+  the line of its `swing`, and those of the routines around it.
+- The scorecard gives the line of the ball that hit her, or else of the one that came closest.
 - If `wait for a gap` finds a gap, that shot is safe to play at once, and no earlier whole second
   was. If it gives up, no later one would be. A wait only moves the clock, and never back.
-- Unless she's hit, every ball has had a minute for each of its petals by the last putt, and that
-  many passes add up to whole turns round the planet.
-- Each ball has one cut, at its club's depth. It visits the flight every half second, and ends where
+- Unless she's hit, every ball has flown long enough to close its figure by the last putt.
+- Each ball has one cut, which passes through the ball's place at every half second. It ends where
   the ball was when the clock stopped, or where its figure closed.
 
 The compiler also checks that playing and drawing use no clock, file or random number.
 
-The proofs start from the parsed script, and stop at the scorecard and each cut's list of points.
-They take on trust where a ball is, how it's rounded to a point, and how far it is from her. They
-don't rule out a panic: ranges and overflow are checked at run time where they aren't proved. The
-rest is only tested:
+The proofs take on trust the sums that say where a ball is, and how far it is from her. They don't
+rule out a crash: some ranges and overflows are only checked as the program runs. The rest is only
+tested:
 
-- **The words.** Generated rounds are compared with a model, for the aim, club, bend and length of
-  each shot, and for its waits. Examples cover the parser, its line numbers and the mistakes.
+- **That she does as she's told.** Generated rounds are compared with a model, for the aim, club,
+  bend and length of each shot, and for the waits between them. Examples cover reading the words,
+  counting the lines, and which rounds are refused.
 - **Flights** are compared with a step-by-step simulation of the forces, and stay between the tee and
   their reach. The drawn cuts are within 0.12 mm of them.
-- **What drops out** is compared with a flood fill, on generated cuts that overlap and meet, and with
-  a search for loops, on generated rounds both finished and frozen.
+- **What drops out, and from how many sheets,** is compared with a flood fill, on generated cuts that
+  overlap and meet, and with a search for loops, on generated rounds both finished and frozen.
 - **The SVG** is read back by a small viewer in the tests. It has every hole and cut, and the colour
   at a place is that of the first sheet that's left there.
 - **The figures.** Each ball is drawn where it is, and a closer shave has a longer curl. Standing,
   her head and shirt are within the shape that the balls have to miss, and a ball that hits her is
   drawn within 4 mm of them. At the last putt, everything on the planet is below the orbits.
-- **The scorecard's** clubs, times and distances, and the lines of the routines that it lists.
+- **The scorecard's** ball numbers, clubs, times and distances, and the routines' lines that it lists.
+- **The caption** fits under the picture, going by the widths of characters in two serif fonts.
+- **The round's file** isn't overwritten by `-o`, whether it's named, linked, redirected or piped.
 - **Each example** is drawn twice by the built program, and gives the same bytes.
 
-The tests' viewer doesn't draw shadows, outlines or lettering, so those were only checked by eye.
+How the shadows, outlines and lettering look was only checked by eye.
