@@ -8,6 +8,8 @@
 - **Can a ball hit her between swings?** The spec says that each swing must be timed. We have her
   crouch below every orbit between swings, so only a swing puts her at risk, and only a swing can
   be a close shave.
+- **Should a huge round be refused?** The spec gives no limit, so there's none, and a thousand odd
+  bends take over a minute and 3 GB. REVIEWS.md has the figures, and some smaller questions.
 
 ## Rules that must always hold
 1. Every cut follows a ball's true flight, for as long as that ball has flown and no further.

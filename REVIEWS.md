@@ -12,12 +12,14 @@
 - Pictures and lettering in Chromium. No input made the program panic.
 
 ### Bugs, worst first
+All four are now fixed, and each has a test of its whole kind.
+
 1. **A picture overwrites its own round.** `missing -o x.round < x.round`, or
    `cat x.round | missing -o x.round`. NOTES.md says that this never happens, so it should be refused,
    as `missing x.round -o x.round` is. It exited with 0, and the round was gone.
 2. **A title of wide characters is cut off at both ends.** `call it "🌹🌹…"` with 30 roses. The whole
-   title should be under the picture. It was 1,360 mm wide on a mount of 1,120. So were 45 `W`s or 60
-   `m`s, and by the same sum 32 Chinese or Japanese characters would be too wide.
+   title should be under the picture. It was 1,360 mm wide on a mount of 1,120. 45 `W`s or 60 `m`s
+   were cut off too, and by the same sum 32 Chinese or Japanese characters would be.
 3. **A routine that she has learned can't be played.** `remember the Étoile: swing, that's it`, and
    then `play the étoile`. README.md says that capitals don't matter, but it said `I don't know a
    routine called "étoile" yet`. The same goes for `remember "Lily"` and `play "lily"`. And
@@ -41,7 +43,7 @@ These are gaps that README.md or NOTES.md names, or where the spec is silent. Ea
   0.173 mm, though the ball reaches her by the moment that she ducks. Looking at that moment too would
   make it a hit.
 - **Nothing limits a round's size.** The rose window takes a fraction of a second. But 200 hooks of 91
-  take up to 12 s and 900 MB, and make an SVG of 70 MB or more. 1,000 of them take 93 s and 3.5 GB.
+  take up to 12 s and 900 MB, and make an SVG of about 75 MB. 1,000 of them take 93 s and 3.5 GB.
   3,000 plain hooks take 34 s, which grows with the square of the count, and an empty repeat of
   9999999999999 times was still going after 20 s. The alternative is to refuse such rounds.
 - **The shell can still spoil a round.** `missing x.round > x.round` empties it before the program
