@@ -35,6 +35,23 @@ test "a hit names the line that launched the ball" with scenarios {
   })
 }
 
+test "a ball that reaches her as her second is up is a hit" with scenarios {
+  with_tool(() => {
+    run = run_command("", input: "swing, wait 115.61, swing\n")
+    expect run.exit_code == 1 and run.stderr.contains("Frozen at 1:57.61 after 1 miss,")
+
+    sooner = run_command("", input: "swing, wait 115.6, swing\n")
+    expect sooner.exit_code == 0 and sooner.stderr.contains("0.173 mm at 1:57.60")
+  })
+}
+
+test "the caddie waits for a ball that would reach her as her second is up" with scenarios {
+  with_tool(() => {
+    run = run_command("", input: "swing, wait 115.61, wait for a gap, swing\n")
+    expect run.exit_code == 0 and run.stderr.starts_with("2 misses in 4:00.61")
+  })
+}
+
 test "a round that can't be read or played exits with 2" with scenarios {
   with_tool(() => {
     expect run_command("x")
