@@ -27,6 +27,13 @@ test "the closest shave names the ball that came closest" {
   ]
 }
 
+// Ball 2 is 0.173 mm behind her as one swing ends, and ball 1 as far in front as the next begins.
+test "of equal shaves at a moment that two swings share, the earlier swing's counts" {
+  tied = played("aim at 90, swing\nwait 5.8, aim at 0, swing\nwait 115.6, swing\naim at 138, swing")
+  expect space(tied, 1, tied.balls[2].swing, 12_440) == space(tied, 0, tied.balls[3].swing, 12_440)
+  expect lines(tied)[1] == "Closest shave: 0.173 mm at 2:04.40, by ball 2, the driver from line 2."
+}
+
 // These work from the flights, and don't look at the ball that the round blames.
 fn space(game: Round, ball: Int, during: round.Swing, tick: Int) -> Int {
   flying = game.balls[ball]
@@ -48,16 +55,16 @@ test "the line that's named launched the oldest ball that's touching her" (seed:
 
 test "the shave that's reported is the least of all the spaces in all her swings" (seed: u64) {
   finished = played(samples.finished(seed))
-  var spaces = List<(Int, Int, Int)>()
+  var spaces = List<(Int, Int, Int, Int)>()
   for later, ball in finished.balls {
-    for tick in ball.struck_at - 100..ball.struck_at {
+    for tick in ball.struck_at - 100..=ball.struck_at {
       for earlier in 0..later {
-        spaces.push((space(finished, earlier, ball.swing, tick), tick, earlier))
+        spaces.push((space(finished, earlier, ball.swing, tick), tick, later, earlier))
       }
     }
   }
 
-  (gap, tick, closest) = spaces.min() else panic("the sample has two balls or more")
+  (gap, tick, _, closest) = spaces.min() else panic("the sample has two balls or more")
   expect lines(finished)[1]
     == "Closest shave: {(F64(gap) / 1000.0).to_fixed(3)} mm "
       + "at {clock_face(tick)}, by {named(finished, closest)}"

@@ -2,7 +2,8 @@
 import ./flight { Shot, Ticks, pass_ticks, ticks_per_second }
 import ./golfer
 
-// She's on her feet for a second, and ducks as the ball leaves.
+// She's on her feet for a second, and ducks as the ball leaves. A swing includes both its first
+// moment and its last, so two in a row share one.
 pub const swing_ticks = ticks_per_second
 
 // How many sheets a ball cuts through.
@@ -33,7 +34,11 @@ pub type Round {
   claim if @shave is some(shave) { shave.gap > 0 and kept_away(@balls, shave.gap) }
 
   // The closest shave really happened, and of equal shaves it's the first.
-  claim if @shave is some(shave) { has_happened(@balls, shave) and is_first(@balls, shave) }
+  claim if @shave is some(shave) {
+    any during in shave.ball + 1..@balls.size {
+      has_happened(@balls, shave, during) and is_first(@balls, shave, during)
+    }
+  }
 
   // If she's been hit, the clock has stopped with that ball touching her, and no older one.
   claim if @hit is some(hit) {
@@ -54,9 +59,9 @@ spec fn stays_away(balls: [Ball], shot: Shot, start: Int, end: Int, margin: Int)
   }
 }
 
-// The same, for the whole of a swing.
+// The same, for the whole of a swing, including its last moment.
 spec fn is_clear(balls: [Ball], shot: Shot, start: Int, margin: Int) -> Bool {
-  stays_away(balls, shot, start, start + swing_ticks, margin)
+  stays_away(balls, shot, start, start + swing_ticks + 1, margin)
 }
 
 // Whether she'd be hit after each wait from `start` that's a whole number of seconds below `limit`.
@@ -70,27 +75,28 @@ spec fn has_no_gap(balls: [Ball], shot: Shot, start: Int, limit: Int) -> Bool {
 spec fn kept_away(balls: [Ball], margin: Int) -> Bool {
   every later in 0..balls.size {
     every earlier in 0..later {
-      every tick in balls[later].struck_at - swing_ticks..balls[later].struck_at {
+      every tick in balls[later].struck_at - swing_ticks..=balls[later].struck_at {
         gap(balls[earlier], balls[later].swing.shot, tick) >= margin
       }
     }
   }
 }
 
-// Whether the shave's ball was at that distance at that moment, as she played a later one.
-spec fn has_happened(balls: [Ball], shave: Approach) -> Bool {
-  any later in shave.ball + 1..balls.size {
-    balls[later].struck_at - swing_ticks <= shave.tick < balls[later].struck_at
-      and gap(balls[shave.ball], balls[later].swing.shot, shave.tick) == shave.gap
-  }
+// Whether the shave's ball was at that distance at that moment, as she played ball `during`.
+spec fn has_happened(balls: [Ball], shave: Approach, during: Int) -> Bool {
+  balls[during].struck_at - swing_ticks <= shave.tick <= balls[during].struck_at
+    and gap(balls[shave.ball], balls[during].swing.shot, shave.tick) == shave.gap
 }
 
-// Whether no ball had come as close before the shave, and no older ball did at the same moment.
-spec fn is_first(balls: [Ball], shave: Approach) -> Bool {
+// Whether no ball came as close in an earlier swing or at an earlier moment, and no older ball did
+// at the same moment of the same swing.
+spec fn is_first(balls: [Ball], shave: Approach, during: Int) -> Bool {
   every later in 0..balls.size {
     every earlier in 0..later {
-      every tick in balls[later].struck_at - swing_ticks..balls[later].struck_at {
-        if tick < shave.tick or (tick == shave.tick and earlier < shave.ball) {
+      every tick in balls[later].struck_at - swing_ticks..=balls[later].struck_at {
+        if later < during
+            or tick < shave.tick
+            or (later == during and tick == shave.tick and earlier < shave.ball) {
           gap(balls[earlier], balls[later].swing.shot, tick) > shave.gap
         }
       }
@@ -103,7 +109,7 @@ fn nearest_approach(balls: [Ball], shot: Shot, start: Ticks) -> Approach? {
   claim (result is none) == balls.is_empty()
   claim if result is some(near) {
     near.ball < balls.size
-      and start <= near.tick < start + swing_ticks
+      and start <= near.tick <= start + swing_ticks
       and near.gap == gap(balls[near.ball], shot, near.tick)
   }
 
@@ -168,7 +174,7 @@ pub fn Round.swing(edit self, swing: Swing) {
   claim if @shave != old @shave {
     @shave is some(shave)
       and shave.ball < @balls.size
-      and old @clock <= shave.tick < @clock
+      and old @clock <= shave.tick <= @clock
       and shave.gap == gap(@balls[shave.ball], swing.shot, shave.tick)
   }
 
@@ -257,7 +263,7 @@ proof fn stays_full(balls: [Ball], shot: Shot, start: Int, period: Int, seconds:
   if seconds >= period {
     stays_full(balls, shot, start, period, seconds - period)
     spec sooner = start + (seconds - period) * ticks_per_second
-    prove every tick in sooner..sooner + swing_ticks {
+    prove every tick in sooner..=sooner + swing_ticks {
       every ball in balls {
         gap(ball, shot, tick) == gap(ball, shot, tick + period * ticks_per_second)
       }

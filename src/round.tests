@@ -41,6 +41,50 @@ test "a swing that ends just in time is a close shave" {
   expect two_swings(touch - 199).hit is not none
 }
 
+// This works from the flight, and counts out her second for itself.
+fn first_touch(ball: Ball, shot: Shot, start: Int) -> Int? {
+  for tick in start..=start + 100 {
+    place = ball.swing.shot.position(tick - ball.struck_at, up: golfer.stance(shot))
+    if golfer.clearance(place) <= 0 { return tick }
+  }
+
+  none
+}
+
+test "whichever hundredth of a swing a ball arrives in, it hits her, and isn't in a gap" (
+  swing: Swing,
+) {
+  var round = Round.new()
+  round.swing(swing)
+  ball = round.balls[0]
+
+  // She stands where the ball will skim the planet, at the end of its second pass.
+  skim = swing.shot.tee() + 2 * (180 + swing.shot.bend) * 100
+  next = swing_at(flight.bearing_of(skim + 11_400))
+
+  // Look back for when it reaches her. The slowest hooks have been there all along.
+  var start = 12_100
+  while start > 200 and first_touch(ball, next.shot, start) is not none { start -= 100 }
+  arrival = first_touch(ball, next.shot, start + 100) else panic("it touched her a second later")
+
+  for lead in 0..=101 {
+    var hasty = copy round
+    hasty.wait(arrival - lead - round.clock)
+    touch = first_touch(ball, next.shot, hasty.clock)
+
+    var patient = copy hasty
+    expect patient.wait_for_gap(next.shot)
+    expect first_touch(ball, next.shot, patient.clock) is none
+
+    hasty.swing(next)
+    if touch is some(tick) {
+      expect hasty.hit is not none and hasty.clock == tick and hasty.balls == [ball]
+    } else {
+      expect hasty.hit is none and hasty.balls.size == 2
+    }
+  }
+}
+
 test "a wider miss doesn't replace the closest shave" {
   var round = two_swings(11_400)
   closest = round.shave
