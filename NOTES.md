@@ -14,11 +14,11 @@
 ## Rules that must always hold
 1. Every cut follows a ball's true flight, for as long as that ball has flown and no further.
 2. Every miss stays in orbit: it never lands, never leaves the paper, and keeps going round her.
-3. If a ball ever hits her, the picture freezes at that moment and names the line that launched
-   that ball. A round that finishes is one in which nothing hit her.
+3. If a ball touches her at any hundredth of a swing, from first to last, the picture freezes there
+   and names the line that launched that ball. A round that finishes is one in which nothing hit her.
 4. Whatever the cuts enclose drops out, and nothing else does. The club decides how many sheets.
 5. The closest shave is the closest that any ball came to her while she was on her feet.
-6. When the caddie says that there's a gap, it's safe to swing.
+6. When the caddie says that there's a gap, no ball touches her at any hundredth of that swing.
 7. The same program always draws the same picture.
 
 ## Other rules
@@ -29,7 +29,7 @@
 - Balls don't hit each other.
 - If she stands up into a ball, that's a hit at the first moment of the swing.
 - If several balls touch her at the same moment, the oldest is blamed. Of equal shaves, the first
-  counts.
+  counts. At a moment that two swings share, the earlier swing comes first.
 - A round with fewer than two misses has no closest shave, and so no curl. A frozen round shows the
   curl from the swings that she finished.
 - The line that launched a ball is the one that says `swing`. The lines that played the routines

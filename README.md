@@ -81,14 +81,19 @@ If a ball touches her, everything stops, and the scorecard names the line that l
 Otherwise she lines up the last putt until every figure has closed. The closer her closest shave, the
 longer the curl that's snipped from her visor.
 
+A swing runs from the moment that she stands to the moment a full second later, and includes both.
+The ball is struck at that last moment, unless she's hit then. A moment that ends one swing and
+begins the next belongs to both.
+
 ## What's proved, and what's tested
 
 These are proved, with the space between her and each ball taken every hundredth of a second:
 
-- A swing ends in a hit exactly when a ball touches her during it. The clock stops at the first
-  touch, the oldest ball that's touching her then is blamed, and nothing more is played.
+- A swing ends in a hit exactly when a ball touches her during it, including its first moment and its
+  last. The clock stops at the first touch, the oldest ball that's touching her then is blamed, her
+  own ball isn't struck, and nothing more is played.
 - The closest shave really happened, no ball came closer in any swing that she finished, and of equal
-  shaves it's the first.
+  shaves it's the first, by swing, then by moment, then by ball.
 - Unless a round is refused, each of its swings is played, in order, up to any hit. Each ball carries
   the line of its `swing`, and those of the routines around it.
 - The scorecard gives the line of the ball that hit her, or else of the one that came closest.

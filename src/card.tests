@@ -23,7 +23,7 @@ test "a hit names the ball that touched her, its line and the way there" {
 test "the closest shave names the ball that came closest" {
   expect lines(played("{three_balls}\nwait 104, swing")) == [
     "4 misses in 4:06.00, and one putt to go.",
-    "Closest shave: 31.297 mm at 2:05.99, by ball 2, the 5 iron from line 2 (by way of 6).",
+    "Closest shave: 31.101 mm at 2:06.00, by ball 2, the 5 iron from line 2 (by way of 6).",
   ]
 }
 

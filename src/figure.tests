@@ -54,7 +54,7 @@ test "each ball is drawn where it had got to when the clock stopped" (seed: u64)
 }
 
 // From the closest that there can be without a hit, to the far side of the planet.
-const shaves = ["115.61", "115", "114", "100"]
+const shaves = ["115.6", "115", "114", "100"]
 
 fn shaved_after(seconds: Str) -> Text { "swing, wait {seconds}, swing" }
 

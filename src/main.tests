@@ -15,7 +15,7 @@ test "a finished round reports its closest shave" with scenarios {
     expect run.exit_code == 0
     expect run.stderr == """
       2 misses in 3:56.00, and one putt to go.
-      Closest shave: 31.297 mm at 1:55.99, by ball 1, the driver from line 1.
+      Closest shave: 31.101 mm at 1:56.00, by ball 1, the driver from line 1.
 
       """
     expect run_command("", input: "swing").stderr

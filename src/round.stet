@@ -127,7 +127,7 @@ fn nearest_approach(balls: [Ball], shot: Shot, start: Ticks) -> Approach? {
       and every older in 0..near.ball { gap(balls[older], shot, near.tick) > near.gap }
   }
 
-  end = start + swing_ticks
+  end = start + swing_ticks + 1  // just after the swing's last moment
   first = balls.first() else return none
   var nearest = Approach { ball: 0, tick: start, gap: gap(first, shot, start) }
   if nearest.gap <= 0 { return nearest }

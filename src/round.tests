@@ -35,10 +35,10 @@ test "it passes over her if she's crouching" { expect two_swings(12_000).hit is 
 
 test "a swing that ends just in time is a close shave" {
   touch = two_swings(11_500).clock
-  round = two_swings(touch - 200)
+  round = two_swings(touch - 201)
   expect round.hit is none
   expect round.shave is some(shave) and shave.tick == touch - 1 and 0 < shave.gap < 200
-  expect two_swings(touch - 199).hit is not none
+  expect two_swings(touch - 200).hit is not none
 }
 
 // This works from the flight, and counts out her second for itself.
@@ -94,7 +94,7 @@ test "a wider miss doesn't replace the closest shave" {
 }
 
 test "of equal shaves, the first counts" {
-  var round = two_swings(two_swings(11_500).clock - 200)
+  var round = two_swings(two_swings(11_500).clock - 201)
   first = round.shave else panic("she has played two balls")
 
   // She swings again exactly one orbit later, so the first ball comes just as close.
