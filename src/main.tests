@@ -67,6 +67,28 @@ test "a round that can't be read or played exits with 2" with scenarios {
   })
 }
 
+// Its figures come to 27 × 360 + 2 × 120 + 40 petals.
+const ten_thousand_petals = """
+  hook it 77
+  27 times: wait for a gap, swing, aim right 13, that's it
+  hook it 3
+  2 times: wait for a gap, swing, that's it
+  hook it 9, wait for a gap, swing
+  """
+
+test "a round of 10,001 petals is refused, and leaves no picture" with scenarios {
+  with_tool(() => {
+    source = "{ten_thousand_petals}\nslice it 180, wait for a gap\nswing\n"
+    expect run_command("-o out.svg", input: source) == CommandResult {
+      exit_code: 2,
+      stderr: "missing: line 7: a round may have 10,000 petals, "
+        + "and this shot's bend makes 1 petal, which comes to 10,001\n",
+    }
+
+    expect scenarios.read_file("out.svg") is none
+  })
+}
+
 test "the picture is printed or saved, and is the same each time" with scenarios {
   with_tool(() => {
     printed = run_command("unlucky.round").stdout

@@ -35,9 +35,10 @@ def points(path_data):
         yield x / 100, y / 100
 
 
-def check(name, source, exit_code, balls):
+def check(name, source, exit_code, balls, says=""):
     run = play(source)
     assert run.returncode == exit_code, (name, run.stderr)
+    assert says in run.stderr.decode(), (name, run.stderr)
     assert play(source).stdout == run.stdout, f"{name} drew two different pictures"
 
     picture = ElementTree.fromstring(run.stdout)
@@ -52,6 +53,12 @@ def check(name, source, exit_code, balls):
         assert exit_code == 1 or cut[0] == cut[-1], f"{name}: a figure isn't closed"
 
 
+def check_refused(source, says):
+    run = play(source)
+    assert (run.returncode, run.stdout) == (2, b""), (source, run.stderr)
+    assert says in run.stderr.decode(), (source, run.stderr)
+
+
 assert sorted(path.stem for path in ROUNDS.glob("*.round")) == sorted(EXPECTED)
 for name, (exit_code, balls) in EXPECTED.items():
     check(name, (ROUNDS / f"{name}.round").read_bytes(), exit_code, balls)
@@ -63,4 +70,18 @@ check(
     0,
     1000,
 )
+check(
+    "ten thousand petals",
+    b"""hook it 77
+    27 times: wait for a gap, swing, aim right 13, that's it
+    hook it 3
+    2 times: wait for a gap, swing, that's it
+    hook it 9, wait for a gap, swing""",
+    0,
+    30,
+    says="360:40.00",
+)
 check("the longest figure", b"give it 480, slice it 179, take the wedge, swing", 0, 1)
+
+check_refused(b"hook it 90, 1001 times: wait for a gap, swing, aim right 7, that's it", "1,000 misses")
+check_refused(b"hook it 77, 200 times: wait for a gap, swing, aim right 7, that's it", "10,000 petals")
