@@ -63,7 +63,19 @@ spec fn has_followed(played: Round, cues: [Cue]) -> Bool {
   if played.hit is none { begun(played) == cues } else { begun(played).is_prefix_of(cues) }
 }
 
+// Whether the round is no bigger than README.md allows, counting a swing that a hit cut short.
+spec fn is_within_limits(played: Round) -> Bool {
+  petals = played.balls.sum(ball => ball.swing.shot.petals())
+  if played.hit is some(hit) {
+    played.balls.size + 1 <= 1000 and petals + hit.during.shot.petals() <= 10_000
+  } else {
+    played.balls.size <= 1000 and petals <= 10_000
+  }
+}
+
 pub fn play(plan: Script) -> Round {
+  claim if succeeds { is_within_limits(result) }
+
   // Each ball carries the lines that launched it, and no swing is skipped or added.
   claim if succeeds { has_followed(result, called_for(plan, plan.steps, [], 0)) }
 

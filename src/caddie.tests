@@ -1,3 +1,5 @@
+import random
+
 fn played(source: Str) -> Round { play(script.parse(source)) }
 
 fn complaint(source: Str) -> Text {
@@ -190,4 +192,77 @@ test "the caddie's gap is for the shot that she's about to play" {
   setup = "swing, aim at 30, wait 120"
   expect played("{setup}, swing").hit is not none
   expect played("{setup}, wait for a gap, swing").hit is none
+}
+
+// Counts passes until the ball is back on the tee.
+fn petals_of(bend: Int) -> Int {
+  var passes = 1
+  while passes * (180 + bend) % 360 != 0 { passes += 1 }
+  passes
+}
+
+fn bent(bend: Int) -> Text { "{if bend < 0 { "hook" } else { "slice" }} it {bend.abs()}" }
+
+test "with any bends, a round is refused at the swing that passes 10,000 petals, and no sooner" (
+  seed: u64,
+) {
+  // Half of the rounds only go over by one petal.
+  var rng = random.new(seed)
+  most = 10_000 + if rng.below(2) == 0 { 1 } else { 360 }
+  var lines = List<Text>(), total = 0, last = 0
+  while total <= 10_000 {
+    bend = rng.between(-179, 180)
+    if total + petals_of(bend) > most { continue }
+    last = petals_of(bend)
+    total += last
+    lines.push("{bent(bend)}, aim at {rng.below(360)}, wait for a gap, swing")
+  }
+
+  expect played(lines[..lines.size - 1].join("\n")).balls.size == lines.size - 1
+  expect complaint(lines.join("\n")).starts_with(
+    "{lines.size}: a round may have 10,000 petals, and this shot's bend makes {last} petal"
+  )
+}
+
+// Carries on from a round that's too slow to play again for each case.
+fn Caddie.after(self, source: Str) -> Caddie {
+  plan = script.parse(source)
+  var next = copy self
+  next.follow(plan, plan.steps, 0)
+  next
+}
+
+fn Caddie.refusal(self, source: Str) -> Text {
+  _ = @after(source) catch mistake { return "{mistake.line}: {mistake.message}" }
+  "none"
+}
+
+// Waits until she'd be hit in her next swing.
+fn Caddie.badly_timed(self) -> Caddie {
+  var next = copy self
+  loop {
+    var trial = copy next.round
+    trial.swing(Swing { shot: next.shot(), depth: 1, cue: Cue { line: 1 } })
+    if trial.hit is not none { return next }
+    next.round.wait(100)
+  }
+}
+
+test "the last swing that's allowed can be a miss or a hit, and the next is refused either way" {
+  set_time_limit(120s)
+
+  // A hook of 144 has 10 petals, so a thousand of them reach both limits at once.
+  (hook, allowed, limit) =
+    each((90, 1000, "1,000 misses"), (144, 1000, "1,000 misses"), (77, 27, "10,000 petals"))
+  safe_swing = "wait for a gap, swing, aim right 137.51"
+  nearly =
+    Caddie {}.after("give it 480, hook it {hook}, {allowed - 1} times: {safe_swing}, that's it")
+  expect nearly.badly_timed().after("swing, swing").round.hit is not none
+
+  full = nearly.after(safe_swing)
+  expect full.round.balls.size == allowed and full.round.hit is none
+  for ready in [full.after("wait for a gap"), full.badly_timed()] {
+    expect ready.refusal("remember the shot\nswing\nthat's it\nplay the shot")
+      .starts_with("2: a round may have {limit}")
+  }
 }
