@@ -8,8 +8,6 @@
 - **Can a ball hit her between swings?** The spec says that each swing must be timed. We have her
   crouch below every orbit between swings, so only a swing puts her at risk, and only a swing can
   be a close shave.
-- **Should a huge round be refused?** The spec gives no limit, so there's none, and a thousand odd
-  bends take over a minute and 3 GB. REVIEWS.md has the figures, and some smaller questions.
 
 ## Rules that must always hold
 1. Every cut follows a ball's true flight, for as long as that ball has flown and no further.
@@ -20,6 +18,7 @@
 5. The closest shave is the closest that any ball came to her while she was on her feet.
 6. When the caddie says that there's a gap, no ball touches her at any hundredth of that swing.
 7. The same program always draws the same picture.
+8. No round is drawn that passes a limit, and none is refused for its size that keeps within them.
 
 ## Other rules
 - On her feet she's a post as wide as her head. A ball that passes through her arms, her ponytail,
@@ -36,7 +35,8 @@
   around it follow, innermost first.
 - `wait for a gap` only tries whole seconds. If none would ever do, that's a mistake in the round.
 - A club, a bend or a length that's out of range is a mistake only when a shot needs it, so a loop
-  may end one step too far. The mistake names the line that last changed it.
+  may end one step too far. The mistake names the line that last changed it. That comes
+  before the limits on misses and petals, if a swing breaks both.
 - Nothing after a hit is played, but the whole round must still parse.
 - `call it`, `papers` and `remember` can't go inside a routine or a repeat. The last title and the
   last papers count.

@@ -85,6 +85,14 @@ A swing runs from the moment that she stands to the moment a full second later, 
 The ball is struck at that last moment, unless she's hit then. A moment that ends one swing and
 begins the next belongs to both.
 
+## Limits
+
+A round may have **1,000 misses**, and their figures may come to **10,000 petals** in all. A swing
+that would pass either limit is a mistake, even if she'd have been hit in it.
+
+Exactly the limit is allowed. The mistake names its line, and there's no picture. Only what she gets
+to counts, so an earlier hit still freezes the picture.
+
 ## What's proved, and what's tested
 
 These are proved, with the space between her and each ball taken every hundredth of a second:
@@ -96,6 +104,8 @@ These are proved, with the space between her and each ball taken every hundredth
   shaves it's the first, by swing, then by moment, then by ball.
 - Unless a round is refused, each of its swings is played, in order, up to any hit. Each ball carries
   the line of its `swing`, and those of the routines around it.
+- A round that isn't refused has at most 1,000 swings and 10,000 petals, counting a swing that she's
+  hit in.
 - The scorecard gives the line of the ball that hit her, or else of the one that came closest.
 - If `wait for a gap` finds a gap, that shot is safe to play at once, and no earlier whole second
   was. If it gives up, no later one would be. A wait only moves the clock, and never back.
@@ -112,6 +122,8 @@ tested:
 - **That she does as she's told.** Generated rounds are compared with a model, for the aim, club,
   bend and length of each shot, and for the waits between them. Examples cover reading the words,
   counting the lines, and which rounds are refused.
+- **That a round within the limits is played,** and the line and message of one that isn't, on
+  generated rounds and on each side of every limit.
 - **Flights** are compared with a step-by-step simulation of the forces, and stay between the tee and
   their reach. The drawn cuts are within 0.12 mm of them.
 - **What drops out, and from how many sheets,** is compared with a flood fill, on generated cuts that

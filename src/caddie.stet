@@ -7,6 +7,10 @@ import ./script { Amount, Script, Step }
 // The waits may add up to this much, which leaves the clock room for every swing after them.
 const last_tick = Int.max_value() / 2
 
+// A round that's any bigger is refused. Petals are what make a picture large.
+const max_misses = 1000
+const max_petals = 10_000
+
 // A setting's range isn't checked until a shot needs it, so that a loop's last "club down" is
 // harmless. `line` is where it was last changed.
 type Setting { value: Int, line: Int = 1 }
@@ -30,6 +34,7 @@ type Caddie {
   reach: Setting = Setting { value: 400 },
   via: List<Int> = [],  // the lines that played the routines we're in, outermost first
 }
+  claim is_within_limits(@round)
 
 // The cue of each swing that `steps` call for, in order, with repeats and routines written out.
 // `via` is innermost first, as in a cue.
@@ -124,7 +129,11 @@ fn Caddie.follow(edit self, plan: Script, steps: [Step], nesting: Int) {
       :change_club(deeper_by) => @depth.change(:changed_by(deeper_by), line)
       :bend(amount) => @bend.change(amount, line)
       :reach(amount) => @reach.change(amount, line)
-      :swing => @round.swing(@swing(line))
+      :swing => {
+        swing = @swing(line)
+        @check_room(swing)
+        @round.swing(swing)
+      }
       :wait(ticks) if ticks <= last_tick - @round.clock => @round.wait(ticks)
       :wait(_) => fail Mistake { line, message: "that's longer than my watch can count" }
       :wait_for_gap => if not @round.wait_for_gap(@shot()) {
@@ -162,6 +171,26 @@ fn Caddie.swing(self, line: Int) -> Swing {
   depth = Depth.of(@depth.value)
     else fail @depth.mistake("the bag only runs from the driver down to the wedge")
   Swing { shot: @shot(), depth, cue: Cue { line, via: @via.reversed() } }
+}
+
+fn Caddie.check_room(self, swing: Swing) {
+  line = swing.cue.line
+  if @round.balls.size >= max_misses {
+    fail Mistake {
+      line,
+      message: "a round may have {max_misses.with_commas()} misses, and this swing is one too many",
+    }
+  }
+
+  petals = swing.shot.petals()
+  total = @round.balls.sum(ball => ball.swing.shot.petals()) + petals
+  if total > max_petals {
+    fail Mistake {
+      line,
+      message: "a round may have {max_petals.with_commas()} petals, and this shot's bend makes "
+        + "{petals.with_noun("petal", "petals")}, which comes to {total.with_commas()}",
+    }
+  }
 }
 
 // A hit can end a round part way through its steps, or a repeat. These two say that the swings up
