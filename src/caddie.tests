@@ -67,6 +67,13 @@ test "a full sky is a mistake, and not an endless wait" {
     == "2: the sky's full: no gap will ever come for this shot"
 }
 
+test "a million turns and plays are allowed, and the next is a mistake" {
+  petal = "remember the petal: aim right 1, that's it\n999988 times: that's it\n"
+  expect complaint("{petal}play the petal 6 times") == "none"
+  expect complaint("{petal}play the petal 6 times\nplay the petal")
+    == "4: repeats may go round, and routines be played, 1,000,000 times between them"
+}
+
 test "a long chain of routines doesn't overflow the stack" {
   var source = "remember r0, swing, that's it\n"
   for n in 1..=1500 { source.add("remember r{n}, play r{n - 1}, that's it\n") }

@@ -23,7 +23,7 @@ EXPECTED = {
 
 
 def play(source):
-    return subprocess.run([os.environ["PROGRAM"]], input=source, capture_output=True)
+    return subprocess.run([os.environ["PROGRAM"]], input=source, capture_output=True, timeout=120)
 
 
 def points(path_data):
@@ -85,3 +85,4 @@ check("the longest figure", b"give it 480, slice it 179, take the wedge, swing",
 
 check_refused(b"hook it 90, 1001 times: wait for a gap, swing, aim right 7, that's it", "1,000 misses")
 check_refused(b"hook it 77, 200 times: wait for a gap, swing, aim right 7, that's it", "10,000 petals")
+check_refused(b"swing\n1000000000000 times: aim right 1, that's it\n", "1,000,000")
