@@ -56,6 +56,19 @@ spec fn times_over(cues: [Cue], times: Int) -> [Cue] {
   if times <= 0 { [] } else { times_over(cues, times - 1) + cues }
 }
 
+// How many times `steps` call for a repeat to go round, or a routine to be played.
+spec fn turns_in(plan: Script, steps: [Step], nesting: Int) -> Int {
+  decreases (script.max_nesting + 1 - nesting, steps.size)
+
+  step = steps.last() else return 0
+  if nesting > script.max_nesting { return 0 }
+  turns_in(plan, steps[..steps.size - 1], nesting) + match step.action {
+    :repeat(times, repeated) => max(times, 0) * (1 + turns_in(plan, repeated, nesting + 1))
+    :play(routine) => 1 + turns_in(plan, plan.routines.get(routine) else [], nesting + 1)
+    else => 0
+  }
+}
+
 // The cue of each swing that she has begun, including one that a hit cut short.
 spec fn begun(played: Round) -> [Cue] {
   finished = played.balls.map(ball => ball.swing.cue)
@@ -80,6 +93,7 @@ spec fn is_within_limits(played: Round) -> Bool {
 
 pub fn play(plan: Script) -> Round {
   claim if succeeds { is_within_limits(result) }
+  claim if succeeds and result.hit is none { turns_in(plan, plan.steps, 0) <= 1_000_000 }
 
   // Each ball carries the lines that launched it, and no swing is skipped or added.
   claim if succeeds { has_followed(result, called_for(plan, plan.steps, [], 0)) }

@@ -273,3 +273,56 @@ test "the last swing that's allowed can be a miss or a hit, and the next is refu
       .starts_with("2: a round may have {limit}")
   }
 }
+
+// Some lines of a round, with the line of each turn and play that they come to, in order.
+type Passage { lines: List<Text> = [], counted: List<Int> = [] }
+
+// Repeats and plays, nested up to `depth`, that start on line `first`. Routine n is called rn.
+fn passage(edit rng: random.Rng, first: Int, routines: [Passage], depth: Int) -> Passage {
+  var drawn = Passage {}
+  for _ in 0..rng.between(1, 2) {
+    (line, times) = (first + drawn.lines.size, rng.below(4))
+    if depth > 0 and rng.below(2) == 0 {
+      inner = passage(edit rng, line + 1, routines, depth - 1)
+      drawn.lines += ["{times} times:"] + inner.lines + ["that's it"]
+      for _ in 0..times { drawn.counted += [line] + inner.counted }
+    } else if routines.is_empty() {
+      drawn.lines.push("aim right 1 {times} times")
+      for _ in 0..times { drawn.counted.push(line) }
+    } else {
+      routine = rng.below(routines.size)
+      drawn.lines.push("play r{routine} {times} times, play r{routine}")
+      for _ in 0..times { drawn.counted += [line, line] + routines[routine].counted }
+      drawn.counted += [line] + routines[routine].counted
+    }
+  }
+
+  drawn
+}
+
+test "however they nest, the turn or play that passes a million is refused, and no sooner one" (
+  seed: u64,
+) {
+  // Line 1 is kept for a repeat that uses up all but a few of the turns.
+  var rng = random.new(seed), lines = List<Text>(), routines = List<Passage>()
+  for number in 0..2 {
+    routine = passage(edit rng, lines.size + 3, routines, 1)
+    lines += ["remember r{number}"] + routine.lines + ["that's it"]
+    routines.push(routine)
+  }
+
+  body = passage(edit rng, lines.size + 2, routines, 2)
+  rest = (lines + body.lines).join("\n")
+  expect complaint("{1_000_000 - body.counted.size} times: that's it\n{rest}") == "none"
+  if body.counted.is_empty() { return }
+
+  left = rng.below(body.counted.size)
+  refusal = complaint("{1_000_000 - left} times: that's it\n{rest}")
+  expect refusal.starts_with("{body.counted[left]}: ") and refusal.contains("1,000,000")
+}
+
+test "a hit in the last turn that's allowed still freezes the picture" {
+  ending = "times: that's it\nswing, wait 116\n5 times: swing, that's it"
+  expect played("999999 {ending}").hit is not none
+  expect complaint("1000000 {ending}").starts_with("3: repeats may go round")
+}
