@@ -41,6 +41,7 @@
 - `call it`, `papers` and `remember` can't go inside a routine or a repeat. The last title and the
   last papers count.
 - A routine's name can't end in "times". Capitals don't matter in it, in any alphabet, but accents do.
+- A repeat's turn is counted as it begins, at the line that says `times`.
 - Repeats and routines nest at most 1,000 deep.
 - A long title or scorecard line is set smaller, so that all of it fits under the picture.
 - A round with a mistake writes no picture.

@@ -90,6 +90,9 @@ begins the next belongs to both.
 A round may have **1,000 misses**, and their figures may come to **10,000 petals** in all. A swing
 that would pass either limit is a mistake, even if she'd have been hit in it.
 
+Repeats may go round, and routines be played, **1,000,000 times** between them, so
+`play the petal 6 times` counts 12. The turn or play that would pass that is a mistake.
+
 Exactly the limit is allowed. The mistake names its line, and there's no picture. Only what she gets
 to counts, so an earlier hit still freezes the picture.
 
@@ -105,7 +108,8 @@ These are proved, with the space between her and each ball taken every hundredth
 - Unless a round is refused, each of its swings is played, in order, up to any hit. Each ball carries
   the line of its `swing`, and those of the routines around it.
 - A round that isn't refused has at most 1,000 swings and 10,000 petals, counting a swing that she's
-  hit in.
+  hit in. One that reaches the last putt has at most 1,000,000 turns and plays. For a frozen round,
+  counting those is only tested.
 - The scorecard gives the line of the ball that hit her, or else of the one that came closest.
 - If `wait for a gap` finds a gap, that shot is safe to play at once, and no earlier whole second
   was. If it gives up, no later one would be. A wait only moves the clock, and never back.

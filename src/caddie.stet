@@ -10,6 +10,7 @@ const last_tick = Int.max_value() / 2
 // A round that's any bigger is refused. Petals are what make a picture large.
 const max_misses = 1000
 const max_petals = 10_000
+const max_turns = 1_000_000
 
 // A setting's range isn't checked until a shot needs it, so that a loop's last "club down" is
 // harmless. `line` is where it was last changed.
@@ -33,8 +34,9 @@ type Caddie {
   bend: Setting = Setting { value: 0 },
   reach: Setting = Setting { value: 400 },
   via: List<Int> = [],  // the lines that played the routines we're in, outermost first
+  turns: Int = 0,       // how many times repeats have gone round, and routines been played
 }
-  claim is_within_limits(@round)
+  claim is_within_limits(@round) and 0 <= @turns <= max_turns
 
 // The cue of each swing that `steps` call for, in order, with repeats and routines written out.
 // `via` is innermost first, as in a cue.
@@ -122,15 +124,19 @@ fn Caddie.follow(edit self, plan: Script, steps: [Step], nesting: Int) {
       )
   }
 
+  claim if succeeds and @round.hit is none { @turns == old @turns + turns_in(plan, steps, nesting) }
+
   spec via = @via.reversed()
   spec at_start = begun(@round)
   for at, step in steps {
     invariant @via == old @via
     invariant has_followed(@round, at_start + called_for(plan, steps[..at], via, nesting))
+    invariant if @round.hit is none { @turns == old @turns + turns_in(plan, steps[..at], nesting) }
 
     proof calls_for_more(plan, steps, at, via, nesting)
     proof calls_for_more(plan, steps, at + 1, via, nesting)
     spec so_far = at_start + called_for(plan, steps[..at], via, nesting)
+    spec turns_so_far = @turns
     prove steps[..at + 1][..at] == steps[..at]
     if @round.hit is not none { return }
     line = step.line
@@ -158,12 +164,15 @@ fn Caddie.follow(edit self, plan: Script, steps: [Step], nesting: Int) {
 
         invariant @via == old @via and @round.hit is none
         invariant begun(@round) == so_far + times_over(once, done)
+        invariant @turns == turns_so_far + done * (1 + turns_in(plan, repeated, nesting + 1))
 
+        @count_turn(line)
         @follow(plan, repeated, nesting + 1)
         proof repeats_go_on(once, done + 1, times)
         if @round.hit is not none { return }
       }
       :play(routine) => {
+        @count_turn(line)
         @via.push(line)
         @follow(plan, plan.routines[routine], nesting + 1)
         @via.pop()
@@ -205,6 +214,18 @@ fn Caddie.check_room(self, swing: Swing) {
         + "{petals.with_noun("petal", "petals")}, which comes to {total.with_commas()}",
     }
   }
+}
+
+fn Caddie.count_turn(edit self, line: Int) {
+  if @turns >= max_turns {
+    fail Mistake {
+      line,
+      message: "repeats may go round, and routines be played, "
+        + "{max_turns.with_commas()} times between them",
+    }
+  }
+
+  @turns += 1
 }
 
 // A hit can end a round part way through its steps, or a repeat. These two say that the swings up
