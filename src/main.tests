@@ -67,6 +67,13 @@ test "a round that can't be read or played exits with 2" with scenarios {
   })
 }
 
+test "a round whose lines end in carriage returns is played" with scenarios {
+  with_tool(() => {
+    run = run_command("", input: "-- a flower\rhook it 108\rswing\r")
+    expect run.exit_code == 0 and run.stderr.starts_with("1 miss in 5:01.00")
+  })
+}
+
 // Its figures come to 27 × 360 + 2 × 120 + 40 petals.
 const ten_thousand_petals = """
   hook it 77
