@@ -20,6 +20,34 @@ test "any text is split, or has an open quote" (source: Text) {
   }
 }
 
+type LineEnd = lf | cr | cr_lf
+
+test "each line keeps its number, its aside and its quotes, however the lines end" (
+  lines: List<(Bool, LineEnd)>,
+) {
+  var source = "", expected = List<Text>()
+  for index, (is_blank, end) in lines {
+    if not is_blank {
+      source.add("wait {index} -- or swing")
+      expected.push("{index + 1} wait|{index}")
+    } else if end is :lf and source.ends_with("\r") {
+      source.add(" ")  // Or the two would end one line.
+    }
+
+    source.add(match end {
+      :lf => "\n"
+      :cr => "\r"
+      :cr_lf => "\r\n"
+    })
+  }
+
+  expect heard(source) == expected
+  expect phrases("{source}call it \"Lily\rRose\"") fails Mistake {
+    line: lines.size + 1,
+    message: "this quote is never closed",
+  }
+}
+
 const sample = Phrase { line: 1, words: [] }
 
 expect ["30", "22.5", "0.07", ".5"].map(word => sample.hundredths(word)) == [3000, 2250, 7, 50]
