@@ -58,6 +58,8 @@ at a new line, at any of `. , ; : ! ?`, or at `and` or `then`. Capitals don't ma
 are only there to soothe: *a, an, the, your, it, at, for, now, just, please, easy, nice, gently,
 steady, there, degrees*.
 
+A line ends at a line feed, a carriage return, or a carriage return and then a line feed.
+
 ## The course
 
 **Gravity** pulls like elastic, harder the further out a ball goes, so nothing escapes. Spin pushes

@@ -57,7 +57,8 @@ fn line_phrases(line: Str, number: Int) -> List<Phrase> {
 
 pub fn phrases(source: Str) -> List<Phrase> {
   var found = List<Phrase>()
-  for index, line in source.trim_prefix("\u{feff}").lines() {
+  with_line_feeds = source.replace("\r\n", "\n").replace("\r", "\n")
+  for index, line in with_line_feeds.trim_prefix("\u{feff}").lines() {
     found.append(line_phrases(line, index + 1))
   }
 
