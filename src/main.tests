@@ -74,6 +74,14 @@ test "a round whose lines end in carriage returns is played" with scenarios {
   })
 }
 
+test "a round from a word processor is played" with scenarios {
+  with_tool(() => {
+    run = run_command("", input: "call it “Lily, and \"Rose\"”\nHook it\u{a0}120… swing\n")
+    expect run.exit_code == 0 and run.stderr.starts_with("1 miss in 6:01.00")
+    expect run.stdout.contains("<title>Lily, and &quot;Rose&quot;</title>")
+  })
+}
+
 // Its figures come to 27 × 360 + 2 × 120 + 40 petals.
 const ten_thousand_petals = """
   hook it 77
