@@ -16,9 +16,70 @@ expect phrases("\ncall it \"oops") fails Mistake { line: 2, message: "this quote
 
 test "any text is split, or has an open quote" (source: Text) {
   _ = phrases(source) catch mistake {
-    expect source.contains("\"") and mistake.message == "this quote is never closed"
+    expect source.contains("\"") or source.contains("“")
+    expect mistake.message == "this quote is never closed"
   }
 }
+
+// A word processor's marks, and others that begin with the same bytes or stay as they are.
+table Mark    | typed: Str {
+  letter      | "a"
+  digit       | "5"
+  space       | " "
+  no_break    | "\u{a0}"
+  comma       | ","
+  ellipsis    | "…"
+  aside       | "--"
+  long_dash   | "—"
+  degree      | "°"
+  straight    | "\""
+  curly_open  | "“"
+  curly_close | "”"
+}
+
+type Piece = word(Small) | space | stop | quoted(List<Mark>)
+type Small = Int where 0 <= it <= 3
+
+test "a line reads the same with a word processor's marks as with plain ones" (
+  pieces: List<(Piece, Bool)>,
+) {
+  var plain = "", pasted = ""
+  for (piece, is_changed) in pieces {
+    (before, after): (Text, Text) = match piece {
+      :word(number) => {
+        word = ["Swing", "and", "5°", "—"][number]
+        (word, word)
+      }
+      :space => (" ", "\u{a0}")
+      :stop => (";", "…")
+      :quoted(marks) => {
+        inside = marks.filter(mark => mark is not :straight | :curly_close)
+        text = inside.map(mark => mark.typed).join("")
+        ("\"{text}\"", "“{text}”")
+      }
+    }
+
+    plain.add(before)
+    pasted.add(if is_changed { after } else { before })
+  }
+
+  expect heard(pasted) == heard(plain)
+}
+
+test "a quote keeps every mark up to its own kind of close, which has to be on its line" (
+  marks: List<Mark>,
+) {
+  (open, close) = each(("\"", "\""), ("“", "”"))
+  text = marks.map(mark => mark.typed).filter(typed => typed != close).join("")
+  expect heard("call it{open}{text}{close}swing{open}{close}") == ["1 call|\"{text}|swing|\""]
+  expect phrases("\ncall it {open}{text}\n{close}") fails Mistake {
+    line: 2,
+    message: "this quote is never closed",
+  }
+}
+
+expect heard("wait 3…5 times") == ["1 wait|3", "1 5|times"]
+expect heard("swing — wait—3 5” -- “") == ["1 swing|—|wait—3|5”"]
 
 type LineEnd = lf | cr | cr_lf
 

@@ -85,6 +85,7 @@ test "capitals don't matter in a routine's name" {
   expect actions("remember \"Lily\", that's it, play \"lily\"") == [:play(0)]
 }
 
+expect actions("remember “Lily”, that's it, play \"lily\", play “LILY”") == [:play(0), :play(0)]
 expect complaint("remember the times, that's it").starts_with("1: a routine's name can't")
 
 // Words from other alphabets, and words that mean something else to the parser.
