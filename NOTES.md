@@ -40,6 +40,8 @@
 - Nothing after a hit is played, but the whole round must still parse.
 - `call it`, `papers` and `remember` can't go inside a routine or a repeat. The last title and the
   last papers count.
+- A `”` that closes nothing is part of a word, like any other letter. The no-break space is U+00A0,
+  and not the narrow one.
 - A routine's name can't end in "times". Capitals don't matter in it, in any alphabet, but accents do.
 - A repeat's turn is counted as it begins, at the line that says `times`.
 - Repeats and routines nest at most 1,000 deep.

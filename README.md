@@ -54,11 +54,14 @@ can't be read or has a mistake, and 3 if the picture can't be written.
 | `papers frost`, `papers #10182e #f3e6c4` | use a pack (cathedral, garden, sunrise, frost or harvest), or colours from the top sheet down, which repeat to make 11 |
 
 She starts with the driver, aimed at 0, straight, giving it 400, on cathedral papers. A phrase ends
-at a new line, at any of `. , ; : ! ?`, or at `and` or `then`. Capitals don't matter, and these words
+at a new line, at any of `. , ; : ! ? …`, or at `and` or `then`. Capitals don't matter, and these words
 are only there to soothe: *a, an, the, your, it, at, for, now, just, please, easy, nice, gently,
 steady, there, degrees*.
 
-A line ends at a line feed, a carriage return, or a carriage return and then a line feed.
+A line ends at a line feed, a carriage return, or a carriage return and then a line feed. Curly
+double quotes work wherever straight ones do: `“` closes at the next `”` on its line, and inside
+either kind, the other is plain text. Outside quotes, a no-break space is a space. A long dash isn't
+understood, since it could mean a pause or an aside.
 
 ## The course
 

@@ -3,7 +3,8 @@
 // Something wrong with a round, which stops it from being drawn.
 pub data Mistake { line: Int, message: Text }
 
-// A to Z are in lower case in `words`, apart from in a quoted one, which keeps its opening quote.
+// A to Z are in lower case in `words`, apart from in a quoted one, which starts with a straight
+// quote, whichever kind it was written in.
 pub data Phrase { line: Int, words: List<Text> }
 
 const soothing = Set.of(
@@ -13,17 +14,32 @@ const soothing = Set.of(
 
 const joining = ["and", "then"]
 
+const no_break_space = '\u{a0}'
+
+table closing_quote(opening: Char) -> Str? {
+  '"'  => "\""
+  '“'  => "”"
+  else => none
+}
+
+fn char_at(line: Str, at: Size) -> Char {
+  (char, _) = line.decode_char(at) else panic("we step through a line by whole characters")
+  char
+}
+
 // A full stop ends a phrase too, unless it's a decimal point.
 fn ends_phrase(line: Str, at: Size) -> Bool {
   if line[at] == '.' {
     return not (line.get(at + 1) is some(next) and next.is_digit())
   }
 
-  line[at] is ',' | ';' | ':' | '!' | '?'
+  char_at(line, at) is ',' | ';' | ':' | '!' | '?' | '…'
 }
 
 fn ends_word(line: Str, at: Size) -> Bool {
-  line[at].is_space() or line[at] == '"' or ends_phrase(line, at) or is_aside(line, at)
+  char = char_at(line, at)
+  is_space = line[at].is_space() or char == no_break_space
+  is_space or closing_quote(char) is not none or ends_phrase(line, at) or is_aside(line, at)
 }
 
 fn is_aside(line: Str, at: Size) -> Bool { line.bytes[at..].starts_with("--") }
@@ -31,16 +47,16 @@ fn is_aside(line: Str, at: Size) -> Bool { line.bytes[at..].starts_with("--") }
 fn line_phrases(line: Str, number: Int) -> List<Phrase> {
   var found = List<Phrase>(), words = List<Text>(), at: Size = 0
   while at < line.size and not is_aside(line, at) {
-    start = at
-    at += 1
+    (start, first) = (at, char_at(line, at))
+    at += first.utf8_size()
     var is_end = ends_phrase(line, start)
-    if line[start] == '"' {
-      (quoted, some(_)) = line[at..].cut('"')
+    if closing_quote(first) is some(close) {
+      (quoted, some(_)) = line[at..].cut_text(close)
         else fail Mistake { line: number, message: "this quote is never closed" }
       words.push("\"{quoted}")
-      at += quoted.size + 1
+      at += quoted.size + close.size
     } else if not ends_word(line, start) {
-      while at < line.size and not ends_word(line, at) { at += 1 }
+      while at < line.size and not ends_word(line, at) { at += char_at(line, at).utf8_size() }
       word = line[start..at].lower_ascii().replace("’", "'")
       is_end = joining.has(word)
       if not is_end and not soothing.has(word) { words.push(word) }
