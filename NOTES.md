@@ -1,14 +1,5 @@
 # Notes
 
-## Open questions
-- **What does a shape that's enclosed by cuts take with it?** The spec says that it "drops out to
-  show the sheet below". We take that literally, one sheet at a time: whatever a sheet's cuts part
-  from its edge falls out of that sheet. So cutting a shape twice doesn't deepen it, or bring it
-  back.
-- **Can a ball hit her between swings?** The spec says that each swing must be timed. We have her
-  crouch below every orbit between swings, so only a swing puts her at risk, and only a swing can
-  be a close shave.
-
 ## Rules that must always hold
 1. Every cut follows a ball's true flight, for as long as that ball has flown and no further.
 2. Every miss stays in orbit: it never lands, never leaves the paper, and keeps going round her.
@@ -21,8 +12,15 @@
 8. No round is drawn that passes a limit, and none is refused for its size that keeps within them.
 
 ## Other rules
-- On her feet she's a post as wide as her head. A ball that passes through her arms, her ponytail,
-  the brim of her visor or her club doesn't hit her. The caddie and the flag are below every orbit.
+- Only a swing puts her at risk, and only a swing can be a close shave. Between swings she crouches
+  below every orbit.
+- Whatever a sheet's cuts part from its edge falls out of that sheet. Cutting a shape twice doesn't
+  deepen it, or bring it back.
+- Her hit shape is the post, which is as wide as her head, even at her neck. A ball that passes
+  through her arms, her ponytail, the brim of her visor or her club doesn't hit her. The caddie and
+  the flag are below every orbit.
+- Any shave snips the curl, however wide it is.
+- An empty round draws blank paper.
 - She stands wherever on the planet her shot needs, and getting there takes no time. The last putt
   is always at the top.
 - Balls don't hit each other.

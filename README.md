@@ -86,9 +86,22 @@ If a ball touches her, everything stops, and the scorecard names the line that l
 Otherwise she lines up the last putt until every figure has closed. The closer her closest shave, the
 longer the curl that's snipped from her visor.
 
+## Timing a swing by hand
+
+- **The post.** On her feet, she's a post 26 mm wide with a rounded top. It stands on the planet,
+  whose radius is 38 mm, and reaches 157 mm from the centre. A ball is 7 mm across, so it touches her
+  when its middle is within 16.5 mm of a line up the post, which ends 144 mm from the centre.
+- **The tee** holds the middle of the ball 120 mm from the centre, which is 82 mm above the ground.
+  It's 90 degrees anticlockwise of the aim, less half the hook, or plus half the slice.
+- **She stands** 24 degrees anticlockwise of the tee, and hits the ball clockwise, away from her. So
+  for `aim at 0, hook it 120`, the tee is at 330 and she's at 306.
+
 A swing runs from the moment that she stands to the moment a full second later, and includes both.
 The ball is struck at that last moment, unless she's hit then. A moment that ends one swing and
 begins the next belongs to both.
+
+So in `swing, wait 115.61, swing`, the first ball is struck at 0:01.00 from a tee at 270. It comes
+round to her back, at 246, just as the second swing ends at 1:57.61. A hundredth less is a shave.
 
 ## Limits
 
@@ -99,7 +112,9 @@ Repeats may go round, and routines be played, **1,000,000 times** between them, 
 `play the petal 6 times` counts 12. The turn or play that would pass that is a mistake.
 
 Exactly the limit is allowed. The mistake names its line, and there's no picture. Only what she gets
-to counts, so an earlier hit still freezes the picture.
+to counts, so an earlier hit still freezes the picture. That means that a round is played up to its
+limit before it's refused. A thousand misses take a few seconds, but a million turns of
+`wait for a gap` take about four seconds for each ball in the air.
 
 ## What's proved, and what's tested
 

@@ -30,7 +30,9 @@ All four are now fixed, and each has a test of its whole kind.
    gets when the round is on standard input. It exited with 2.
 
 ### For the owner to decide
-These are gaps that README.md or NOTES.md names, or where the spec is silent. Each was left as it is.
+These are gaps that README.md or NOTES.md names, or where the spec is silent. The owner has since
+decided them: a swing includes its last moment, a round has limits, and a word processor's marks are
+read, apart from the long dash. The rest stay as they are, as rules in NOTES.md.
 - **She can only be hit during a swing.** So `wait for a gap` before each swing makes any round safe,
   and a round of one miss has no curl. The alternative is orbits low enough to hit her as she crouches.
 - **Cutting a shape twice doesn't deepen it.** `swing, wait 10, swing` still shows the second sheet.

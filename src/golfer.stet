@@ -29,6 +29,9 @@ expect clearance(vec2(-18.5, -125.0)) == 2000  // behind her back
 expect clearance(vec2(10.0, -125.0)) < 0
 expect clearance(vec2(0.0, 140.0)) > 100_000  // on the far side of the planet
 
+expect stance(Shot { aim: 0, bend: 0, reach: 400 }) == 24_600
+expect stance(Shot { aim: 0, bend: -120, reach: 400 }) == 30_600
+
 test "a ball on the tee is clear of her" (shot: Shot) {
   expect clearance(shot.position(0, up: stance(shot))) > 30_000
 }
