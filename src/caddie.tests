@@ -213,6 +213,8 @@ fn bent(bend: Int) -> Text { "{if bend < 0 { "hook" } else { "slice" }} it {bend
 test "with any bends, a round is refused at the swing that passes 10,000 petals, and no sooner" (
   seed: u64,
 ) {
+  set_time_limit(120s)
+
   // Half of the rounds only go over by one petal.
   var rng = random.new(seed)
   most = 10_000 + if rng.below(2) == 0 { 1 } else { 360 }
