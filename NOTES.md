@@ -1,5 +1,10 @@
 # Notes
 
+## Open question
+- Of two bends that are as near, `hook it 0 for 7 petals` takes the more hooked, and `slice it`
+  "works likewise". We take the more hooked for a slice too, and not the more sliced, so that one
+  amount always gives one bend. Is that what was meant?
+
 ## Rules that must always hold
 1. Every cut follows a ball's true flight, for as long as that ball has flown and no further.
 2. Every miss stays in orbit: it never lands, never leaves the paper, and keeps going round her.
@@ -10,6 +15,10 @@
 6. When the caddie says that there's a gap, no ball touches her at any hundredth of that swing.
 7. The same program always draws the same picture.
 8. No round is drawn that passes a limit, and none is refused for its size that keeps within them.
+9. In a finished picture, a ring of N has the same cuts when it's turned by one Nth of a circle, to
+   within 0.1 mm, and none of its balls retraces another's figure.
+10. A shot that's asked for N petals closes its figure after exactly N, and no sooner.
+11. No ball ever hits her during a ring.
 
 ## Other rules
 - Only a swing puts her at risk, and only a swing can be a close shave. Between swings she crouches
@@ -29,9 +38,23 @@
   counts. At a moment that two swings share, the earlier swing comes first.
 - A round with fewer than two misses has no closest shave, and so no curl. A frozen round shows the
   curl from the swings that she finished.
-- The line that launched a ball is the one that says `swing`. The lines that played the routines
-  around it follow, innermost first.
-- `wait for a gap` only tries whole seconds. If none would ever do, that's a mistake in the round.
+- The line that launched a ball is the one that says `swing`, or `swing a ring`. The lines that
+  played the routines around it follow, innermost first.
+- `wait for a gap` only tries whole seconds, under six hours. If none would do, that's a mistake in
+  the round. It says that no gap will ever come only if the sky repeats within those six hours.
+- The nearest bend for a count of petals may be on the other side of straight, so
+  `hook it 60 for 1 petal` is a slice of 180.
+- `hook it 10 more for 5 petals` changes the amount and sets the count.
+- A count of petals, or for a ring, is checked as the round is read, even if it's never played. Every
+  bad count gets the same message, which gives the range.
+- Each shot of a ring waits for its gap first, so a full sky is reported before a bad club or a limit.
+- `aim between the petals` goes by the shot that was played, whatever has been said since. It's only
+  a mistake if she gets to it before any swing.
+- Each aim and tee goes to the nearest hundredth of a degree, with halves clockwise. The flight from
+  that tee isn't rounded.
+- A finished picture has no orbiting balls. A frozen one has them solid, with the burst behind her
+  and the ball that hit her in front. The caddie and the flag go round the planet with her, clear of
+  her and the tee, and the ball for the last putt isn't there.
 - A club, a bend or a length that's out of range is a mistake only when a shot needs it, so a loop
   may end one step too far. The mistake names the line that last changed it. That comes
   before the limits on misses and petals, if a swing breaks both.
