@@ -1,5 +1,5 @@
 // Follows a script step by step, until it ends or a ball hits her.
-import ./flight { Bearing, Bend, Reach, Shot, bearing_of }
+import ./flight { Bearing, Bend, Degrees, Reach, Shot, bearing_of }
 import ./murmur { Mistake }
 import ./round { Cue, Depth, Round, Swing }
 import ./script { Amount, Script, Step }
@@ -182,12 +182,12 @@ fn Caddie.follow(edit self, plan: Script, steps: [Step], nesting: Int) {
 }
 
 fn Caddie.shot(self) -> Shot {
-  bend = Bend.of(@bend.value) else fail @bend.mistake(
+  degrees = Degrees.of(@bend.value) else fail @bend.mistake(
     if @bend.value < 0 { "she can hook it 179 at most" } else { "she can slice it 180 at most" }
   )
   reach = Reach.of(@reach.value)
     else fail @reach.mistake("she can give it from 130 to 480, and this comes to {@reach.value}")
-  Shot { aim: @aim, bend, reach }
+  Shot { aim: @aim, bend: Bend.whole(degrees), reach }
 }
 
 fn Caddie.swing(self, line: Int) -> Swing {

@@ -14,9 +14,9 @@ test "she starts with a straight drive, and keeps each setting until it's change
     aim right 20, club down, slice it 30 more, give it 50 less, wait for a gap, swing
     """).balls
   expect balls.map(ball => (ball.swing.shot, ball.swing.depth)) == [
-    (Shot { aim: 0, bend: 0, reach: 400 }, 1),
-    (Shot { aim: 35_000, bend: -120, reach: 300 }, 5),
-    (Shot { aim: 1000, bend: -90, reach: 250 }, 6),
+    (Shot { aim: 0, bend: Bend.whole(0), reach: 400 }, 1),
+    (Shot { aim: 35_000, bend: Bend.whole(-120), reach: 300 }, 5),
+    (Shot { aim: 1000, bend: Bend.whole(-90), reach: 250 }, 6),
   ]
   expect balls[1].struck_at == 1200
 }
@@ -152,7 +152,7 @@ fn Model.obey(edit self, order: Order, cue: Cue) {
     :swing | :swing_in_a_gap => {
       @is_refused = not (1 <= @depth <= 10 and @bend > -180 and @reach >= 130)
       if @is_refused { return }
-      shot = Shot { aim: @aim.floor_mod(36_000), bend: @bend, reach: @reach }
+      shot = Shot { aim: @aim.floor_mod(36_000), bend: Bend.whole(@bend), reach: @reach }
       if order is :swing_in_a_gap { expect @round.wait_for_gap(shot) }
       @round.swing(Swing { shot, depth: @depth, cue })
     }

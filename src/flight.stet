@@ -24,9 +24,25 @@ pub type Ticks = Int where it >= 0
 // A direction from the planet's centre, in hundredths of a degree clockwise from the top.
 pub type Bearing = Int where 0 <= it < 36_000
 
-// How many degrees the spin adds to the half turn of each pass. A hook is negative, and a slice is
-// positive. A hook of 180 would cancel the half turn, so that the ball never got round her.
-pub type Bend = Int where -179 <= it <= 180
+// How many degrees the spin adds to the half turn of each pass, as the caddie says it. A hook is
+// negative, and a slice is positive. A hook of 180 would cancel the half turn, so that the ball
+// never got round her.
+pub type Degrees = Int where -179 <= it <= 180
+
+pub type Count = Int where 1 <= it <= 360
+
+// A ball goes `laps` times round her in `petals` passes, and is then back on the tee. This keeps a
+// bend exact, even if it isn't a whole number of degrees.
+pub data Bend { laps: Count, petals: Count } where laps <= petals and laps.gcd(petals) == 1
+
+pub fn Bend.whole(degrees: Degrees) -> Bend {
+  claim 360 * result.laps == (180 + degrees) * result.petals
+
+  common = (180 + degrees).gcd(360)
+  Bend { laps: (180 + degrees) / common, petals: 360 / common }
+}
+
+pub fn Bend.degrees(self) -> F64 { F64(360 * @laps - 180 * @petals) / F64(@petals) }
 
 // How far from the planet's centre a ball gets. It has to clear the tee and stay on the paper.
 pub type Reach = Int where 130 <= it <= 480
@@ -36,27 +52,34 @@ pub data Shot { aim: Bearing, bend: Bend, reach: Reach }
 
 pub fn bearing_of(hundredths: Int) -> Bearing { hundredths.floor_mod(36_000) }
 
+// The bearing that's `parts / whole` of a circle clockwise of `from`, to the nearest hundredth of a
+// degree, with halves clockwise.
+pub fn turned(from: Bearing, parts: Int, whole: Int) -> Bearing {
+  require 0 <= parts, 0 < whole
+
+  (from + (72_000 * parts + whole) / (2 * whole)) % 36_000
+}
+
 // The tee goes wherever it has to, for the shot to end up where it's aimed.
-pub fn Shot.tee(self) -> Bearing { bearing_of(@aim - (180 + @bend) * 50) }
+pub fn Shot.tee(self) -> Bearing {
+  turned(@aim, 2 * @bend.petals - @bend.laps, 2 * @bend.petals)
+}
 
 // How many passes the ball makes before it's back on the tee, and starts to retrace its cut.
-pub fn Shot.petals(self) -> Int {
-  claim 1 <= result <= 360
-  claim 360 % result == 0
-  claim (result * (180 + @bend)) % 360 == 0
-
-  360 / (180 + @bend).gcd(360)
-}
+pub fn Shot.petals(self) -> Count { @bend.petals }
 
 // Where the ball is `age` after it was struck, with the view turned so that `up` is at the top.
 pub fn Shot.position(self, age: Ticks, up: Bearing = 0) -> Vec2<F64> {
   // Whole passes are counted in integers, so a ball retraces its cut exactly, however old it is.
-  passes = (age / pass_ticks) % 360
-  last_skim = bearing_of(@tee() - up + passes * (180 + @bend) * 100)
+  // A skim is a bearing times the petals, so that it needn't be rounded. This is the hottest code
+  // in the program, and subtracting a circle is quicker than taking a remainder.
+  petals = @bend.petals
+  skim = bearing_of(@tee() - up) * petals + age / pass_ticks * @bend.laps % petals * 36_000
+  last_skim = if skim < 36_000 * petals { skim } else { skim - 36_000 * petals }
   part = F64(age % pass_ticks) / F64(pass_ticks)
 
   on_ellipse = vec2(F64(@reach) * (pi * part).sin(), -tee_height * (pi * part).cos())
-  turn = (F64(last_skim) / 100.0 + F64(@bend) * part).to_radians()
+  turn = (F64(last_skim) / F64(100 * petals) + @bend.degrees() * part).to_radians()
   on_ellipse.rotate(vec2(turn.cos(), turn.sin()))
 }
 
@@ -67,11 +90,9 @@ pub proof fn retraces(shot: Shot, age: Ticks, passes: Int, up: Bearing) {
   claim identical(shot.position(age + passes * pass_ticks, up), shot.position(age, up))
 
   spec later = age + passes * pass_ticks
-  spec sweep = 180 + shot.bend
   prove later / pass_ticks == age / pass_ticks + passes
 
-  // The extra passes add up to whole turns, so the last skim was at the same bearing.
-  prove (passes * sweep) % 360 == 0
-  prove bearing_of(shot.tee() - up + (later / pass_ticks) % 360 * sweep * 100)
-    == bearing_of(shot.tee() - up + (age / pass_ticks) % 360 * sweep * 100)
+  // The extra passes add up to whole laps, so the last skim was at the same bearing.
+  prove later / pass_ticks * shot.bend.laps % shot.petals()
+    == age / pass_ticks * shot.bend.laps % shot.petals()
 }

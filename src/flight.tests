@@ -7,12 +7,41 @@ fn is_near(a: Vec2<F64>, b: Vec2<F64>) -> Bool { (a - b).length() < 1e-6 }
 
 fn shot_bent(bend: Bend) -> Shot { Shot { aim: 0, bend, reach: 300 } }
 
-expect [0, -60, -90, -108, -120, -150, -1, 180].map(bend => shot_bent(bend).petals())
+expect [0, -60, -90, -108, -120, -150, -1, 180].map(degrees => Bend.whole(degrees).petals)
   == [2, 3, 4, 5, 6, 12, 360, 1]
+
+// These tees would be 51.4286, 5.625 and 16.875 degrees anticlockwise of the top.
+expect shot_bent(Bend { laps: 2, petals: 7 }).tee() == 30_857
+expect shot_bent(Bend { laps: 1, petals: 32 }).tee() == 35_438
+expect shot_bent(Bend { laps: 3, petals: 32 }).tee() == 34_313
+
+// Old rounds have to keep their cuts and their scorecards, so this is compared to the last bit.
+test "a bend of whole degrees flies exactly as it does when it's worked out in degrees" (
+  aim: Bearing,
+  reach: Reach,
+  age: Ticks,
+  up: Bearing,
+) {
+  part = F64(age % 6000) / 6000.0
+  on_ellipse = vec2(F64(reach) * (pi * part).sin(), -120.0 * (pi * part).cos())
+  for degrees in -179..=180 {
+    skim = bearing_of(aim - up + (180 + degrees) * (age / 6000 % 360 * 100 - 50))
+    turn = (F64(skim) / 100.0 + F64(degrees) * part).to_radians()
+    expect Shot { aim, bend: Bend.whole(degrees), reach }.position(age, up)
+      == on_ellipse.rotate(vec2(turn.cos(), turn.sin()))
+  }
+}
 
 test "a ball leaves the tee, and half a minute later is where it was aimed" (shot: Shot) {
   expect is_near(shot.position(0), toward(shot.tee(), 120.0))
-  expect is_near(shot.position(3000), toward(shot.aim, F64(shot.reach)))
+
+  // The tip is off by just as much as the tee was rounded.
+  exact_tee = F64(shot.aim) - 18_000.0 * F64(shot.bend.laps) / F64(shot.petals())
+  rounding = F64(shot.tee()) - exact_tee - if exact_tee < -0.5 { 36_000.0 } else { 0.0 }
+  expect -0.5 < rounding <= 0.5
+  off = (rounding / 100.0).to_radians()
+  tip = toward(shot.aim, F64(shot.reach)).rotate(vec2(off.cos(), off.sin()))
+  expect is_near(shot.position(3000), tip)
 }
 
 test "a ball never comes below the tee, or goes beyond its reach" (shot: Shot, age: Ticks) {
@@ -27,7 +56,7 @@ test "a ball retraces its cut exactly, once it has made its petals" (shot: Shot,
 }
 
 test "every ball goes round the planet" {
-  shot = Shot { aim: 0, bend: each(-179, -120, 0, 180), reach: each(130, 480) }
+  shot = Shot { aim: 0, bend: Bend.whole(each(-179, -120, 0, 180)), reach: each(130, 480) }
   var turned = 0.0
   for age in 0..shot.petals() * 6000 by 100 {
     (from, to) = (shot.position(age), shot.position(age + 100))
@@ -42,15 +71,18 @@ test "turning the view turns the flight" (shot: Shot, age: Ticks, up: Bearing) {
   expect is_near(shot.position(age, up), turned.position(age))
 }
 
+// How far past a half turn each pass goes, in radians.
+fn extra_turn(bend: Bend) -> F64 { 2.0 * pi * F64(bend.laps) / F64(bend.petals) - pi }
+
 // The forces that README.md describes, in millimetres and seconds.
-fn acceleration(bend: Int, place: Vec2<F64>, velocity: Vec2<F64>) -> Vec2<F64> {
+fn acceleration(bend: Bend, place: Vec2<F64>, velocity: Vec2<F64>) -> Vec2<F64> {
   gravity = (pi / 60.0).powi(2)
-  spin = F64(bend).to_radians() / 60.0
+  spin = extra_turn(bend) / 60.0
   place * (spin * spin - gravity) + vec2(-velocity.y, velocity.x) * (2.0 * spin)
 }
 
 test "the flight is what Newton's laws give, a small step at a time" (shot: Shot) {
-  speed = (pi * F64(shot.reach) + F64(shot.bend).to_radians() * 120.0) / 60.0
+  speed = (pi * F64(shot.reach) + extra_turn(shot.bend) * 120.0) / 60.0
   var place = toward(shot.tee(), 120.0), velocity = toward(shot.tee() + 9000, speed)
   for age in 0..20_000 {
     if age % 250 == 0 { expect (shot.position(age) - place).length() < 0.01 }

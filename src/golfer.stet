@@ -3,7 +3,7 @@
 // Crouched, she's below the tee, where no ball comes. On her feet, she's a post with a rounded top,
 // as wide as her head. Her arms and her club don't count.
 import vectors { Vec2, vec2 }
-import ./flight { Bearing, Shot, ball_radius, bearing_of }
+import ./flight { Bearing, Bend, Shot, ball_radius, bearing_of }
 
 // Heights are from the planet's centre.
 pub const planet_radius = 38.0
@@ -29,8 +29,8 @@ expect clearance(vec2(-18.5, -125.0)) == 2000  // behind her back
 expect clearance(vec2(10.0, -125.0)) < 0
 expect clearance(vec2(0.0, 140.0)) > 100_000  // on the far side of the planet
 
-expect stance(Shot { aim: 0, bend: 0, reach: 400 }) == 24_600
-expect stance(Shot { aim: 0, bend: -120, reach: 400 }) == 30_600
+expect stance(Shot { aim: 0, bend: Bend.whole(0), reach: 400 }) == 24_600
+expect stance(Shot { aim: 0, bend: Bend.whole(-120), reach: 400 }) == 30_600
 
 test "a ball on the tee is clear of her" (shot: Shot) {
   expect clearance(shot.position(0, up: stance(shot))) > 30_000

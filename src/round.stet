@@ -1,5 +1,5 @@
 // A round in play: the balls in the air, the clock, and whether anything has hit her.
-import ./flight { Shot, Ticks, pass_ticks, ticks_per_second }
+import ./flight { Bearing, Shot, Ticks, pass_ticks, ticks_per_second }
 import ./golfer
 
 // She's on her feet for a second, and ducks as the ball leaves. A swing includes both its first
@@ -48,8 +48,10 @@ pub type Round {
   }
 
 // The space between her and a ball at `tick`, if she's on her feet to play `shot`.
-fn gap(ball: Ball, shot: Shot, tick: Int) -> Int {
-  golfer.clearance(ball.swing.shot.position(tick - ball.struck_at, up: golfer.stance(shot)))
+fn gap(ball: Ball, shot: Shot, tick: Int) -> Int { gap_from(golfer.stance(shot), ball, tick) }
+
+fn gap_from(stance: Bearing, ball: Ball, tick: Int) -> Int {
+  golfer.clearance(ball.swing.shot.position(tick - ball.struck_at, up: stance))
 }
 
 // Whether every ball stays at least `margin` from her, from `start` up to `end`.
@@ -131,13 +133,14 @@ fn nearest_approach(balls: [Ball], shot: Shot, start: Ticks) -> Approach? {
   first = balls.first() else return none
   var nearest = Approach { ball: 0, tick: start, gap: gap(first, shot, start) }
   if nearest.gap <= 0 { return nearest }
+  stance = golfer.stance(shot)
   for tick in start..end {
     invariant stays_away(balls, shot, start, tick, nearest.gap)
 
     for index, ball in balls {
       invariant every seen in balls[..index] { gap(seen, shot, tick) >= nearest.gap }
 
-      space = gap(ball, shot, tick)
+      space = gap_from(stance, ball, tick)
       if space < nearest.gap { nearest = Approach { ball: index, tick, gap: space } }
       if space <= 0 { return nearest }
     }

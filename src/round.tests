@@ -1,7 +1,7 @@
-import ./flight
+import ./flight { Bend }
 
 fn swing_at(aim: flight.Bearing, line: Int = 1) -> Swing {
-  Swing { shot: Shot { aim, bend: 0, reach: 300 }, depth: 1, cue: Cue { line } }
+  Swing { shot: Shot { aim, bend: Bend.whole(0), reach: 300 }, depth: 1, cue: Cue { line } }
 }
 
 // Plays the same straight shot twice, with a wait between.
@@ -59,7 +59,7 @@ test "whichever hundredth of a swing a ball arrives in, it hits her, and isn't i
   ball = round.balls[0]
 
   // She stands where the ball will skim the planet, at the end of its second pass.
-  skim = swing.shot.tee() + 2 * (180 + swing.shot.bend) * 100
+  skim = flight.turned(swing.shot.tee(), 2 * swing.shot.bend.laps, swing.shot.petals())
   next = swing_at(flight.bearing_of(skim + 11_400))
 
   // Look back for when it reaches her. The slowest hooks have been there all along.
@@ -143,7 +143,7 @@ test "the caddie waits for a ball to pass" {
 test "the sky repeats when every ball's petals come round together" {
   var round = Round.new()
   for bend in [-90, -108, -120] {
-    swing = Swing { ..swing_at(0), shot: Shot { aim: 0, bend, reach: 300 } }
+    swing = Swing { ..swing_at(0), shot: Shot { aim: 0, bend: Bend.whole(bend), reach: 300 } }
     expect round.wait_for_gap(swing.shot)
     round.swing(swing)
   }
@@ -154,12 +154,12 @@ test "the sky repeats when every ball's petals come round together" {
 // She has to move and to vary her shots, or the gap that she last swung in comes round again.
 test "low balls fill the sky, and then there's no gap" {
   var round = Round.new()
-  var swing = Swing { ..swing_at(0), shot: Shot { aim: 0, bend: 0, reach: 130 } }
+  var swing = Swing { ..swing_at(0), shot: Shot { aim: 0, bend: Bend.whole(0), reach: 130 } }
   while round.wait_for_gap(swing.shot) {
     expect round.balls.size < 200
     round.swing(swing)
     swing.shot.aim = flight.bearing_of(swing.shot.aim - 1100)
-    swing.shot.bend = if swing.shot.bend == 0 { 180 } else { 0 }
+    swing.shot.bend = Bend.whole(if swing.shot.bend == Bend.whole(0) { 180 } else { 0 })
   }
 
   round.wait(100 * each(0, 1, 77, 100_000))

@@ -1,7 +1,7 @@
 // Random rounds for other modules' tests. In each, ball n is launched by line n.
 import random
 import ./caddie
-import ./flight { bearing_of }
+import ./flight
 import ./round { Round }
 import ./script
 
@@ -44,7 +44,8 @@ pub fn frozen(seed: u64) -> Text {
   // By then each ball has made a few passes, so some have closed loops and others haven't.
   last = balls[balls.size - 1]
   passes = (last.struck_at - ball.struck_at) / 6000 + rng.between(3, 4)
-  skim = bearing_of(ball.swing.shot.tee() + passes * (180 + ball.swing.shot.bend) * 100)
+  shot = ball.swing.shot
+  skim = flight.turned(shot.tee(), passes * shot.bend.laps, shot.petals())
 
   // Without the wait that ends `source`, the clock is at the last ball's swing.
   (swings, _) = source.cut_last(',')

@@ -108,9 +108,10 @@ test "every ball has a cut that ends where it is, or else is closed" (seed: u64)
 test "whatever a ball goes round is missing from its sheets" (shots: List<Shot>, x: i8, y: i8) {
   var source = ""
   for at, shot in shots.first_items(4) {
+    degrees = 360 * shot.bend.laps / shot.petals() - 180
     source.add("take the {at + 2} iron, aim at {shot.aim / 100}, give it {shot.reach}, ")
-    source.add("keep it straight, {if shot.bend < 0 { "hook" } else { "slice" }} it ")
-    source.add("{shot.bend.abs() / 30 * 30}, wait for a gap, swing\n")
+    source.add("keep it straight, {if degrees < 0 { "hook" } else { "slice" }} it ")
+    source.add("{degrees.abs() / 30 * 30}, wait for a gap, swing\n")
   }
 
   (stack, place) = (layers_of(source), vec2(F64(x) * 3.1 + 0.123, F64(y) * 3.1 + 0.456))
