@@ -156,9 +156,7 @@ fn Caddie.follow(edit self, plan: Script, steps: [Step], nesting: Int) {
       }
       :wait(ticks) if ticks <= last_tick - @round.clock => @round.wait(ticks)
       :wait(_) => fail Mistake { line, message: "that's longer than my watch can count" }
-      :wait_for_gap => if not @round.wait_for_gap(@shot()) {
-        fail Mistake { line, message: "the sky's full: no gap will ever come for this shot" }
-      }
+      :wait_for_gap => @wait_for_gap(line)
       :repeat(times, repeated) => for done in 0..times {
         spec once = called_for(plan, repeated, via, nesting + 1)
 
@@ -194,6 +192,20 @@ fn Caddie.swing(self, line: Int) -> Swing {
   depth = Depth.of(@depth.value)
     else fail @depth.mistake("the bag only runs from the driver down to the wedge")
   Swing { shot: @shot(), depth, cue: Cue { line, via: @via.reversed() } }
+}
+
+fn Caddie.wait_for_gap(edit self, line: Int) {
+  match @round.wait_for_gap(@shot()) {
+    :found => {}
+    :not_in_time => fail Mistake {
+      line,
+      message: "the sky's full: no gap comes for this shot in under six hours",
+    }
+    :not_ever => fail Mistake {
+      line,
+      message: "the sky's full: no gap will ever come for this shot",
+    }
+  }
 }
 
 fn Caddie.check_room(self, swing: Swing) {

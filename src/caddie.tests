@@ -153,7 +153,7 @@ fn Model.obey(edit self, order: Order, cue: Cue) {
       @is_refused = not (1 <= @depth <= 10 and @bend > -180 and @reach >= 130)
       if @is_refused { return }
       shot = Shot { aim: @aim.floor_mod(36_000), bend: Bend.whole(@bend), reach: @reach }
-      if order is :swing_in_a_gap { expect @round.wait_for_gap(shot) }
+      if order is :swing_in_a_gap { expect @round.wait_for_gap(shot) is :found }
       @round.swing(Swing { shot, depth: @depth, cue })
     }
   }

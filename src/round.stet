@@ -6,6 +6,9 @@ import ./golfer
 // moment and its last, so two in a row share one.
 pub const swing_ticks = ticks_per_second
 
+// A wait for a gap is shorter than this many seconds, which is six hours.
+const patience = 6 * 60 * 60
+
 // How many sheets a ball cuts through.
 pub type Depth = Int where 1 <= it <= 10
 
@@ -20,6 +23,9 @@ pub data Approach { ball: Size, tick: Ticks, gap: Int }
 
 // The ball that hit her, and the swing that she never finished.
 pub data Hit { ball: Size, during: Swing }
+
+// How a wait for a gap ends.
+pub type Gap = found | not_in_time | not_ever
 
 pub type Round {
   pub readonly balls: List<Ball> = [],
@@ -195,58 +201,65 @@ pub fn Round.swing(edit self, swing: Swing) {
   @balls.push(Ball { swing, struck_at: @clock })
 }
 
-// After this many seconds, every ball is back where it is now. It's at most six hours, since every
-// count of petals divides 360.
-fn Round.seconds_to_repeat(self) -> Int {
-  claim result > 0 and result % 60 == 0
-  claim every ball in @balls { (result / 60) % ball.swing.shot.petals() == 0 }
+// After this many seconds, every ball is back where it is now. It's none if that takes longer than
+// she'll wait, and it may take years.
+fn Round.seconds_to_repeat(self) -> Int? {
+  claim if result is some(seconds) {
+    0 < seconds <= patience
+      and seconds % 60 == 0
+      and every ball in @balls { (seconds / 60) % ball.swing.shot.petals() == 0 }
+  }
 
   var passes = 1
   for index, ball in @balls {
-    invariant passes > 0
+    invariant 0 < passes <= patience / 60
     invariant every seen in @balls[..index] { passes % seen.swing.shot.petals() == 0 }
 
     petals = ball.swing.shot.petals()
     passes *= petals / petals.gcd(passes)
+    if passes * pass_ticks > patience * ticks_per_second { return none }
   }
 
   passes * pass_ticks / ticks_per_second
 }
 
-// Waits for as few whole seconds as will make it safe to play `shot`. Returns false if no such wait
-// ever would.
-pub fn Round.wait_for_gap(edit self, shot: Shot) -> Bool {
+// Waits for as few whole seconds as will make it safe to play `shot`, if that's under six hours.
+pub fn Round.wait_for_gap(edit self, shot: Shot) -> Gap {
   proved require @hit is none
 
   claim @balls == old @balls and @shave == old @shave and @hit is none
-  claim if result { is_clear(@balls, shot, @clock, 1) } else { @clock == old @clock }
+  claim if result is :found { is_clear(@balls, shot, @clock, 1) } else { @clock == old @clock }
 
   // The clock goes forward by whole seconds, and she'd have been hit after any fewer.
   claim @clock >= old @clock and (@clock - old @clock) % ticks_per_second == 0
   claim has_no_gap(@balls, shot, old @clock, (@clock - old @clock) / ticks_per_second)
 
-  // If it gives up, no longer wait would have done either, for as long as the clock can count.
-  claim if not result { has_no_gap(@balls, shot, @clock, seconds_left(@clock)) }
+  // She waits under six hours, and only gives up if no such wait would do. If it says that no gap
+  // will ever come, none does for as long as the clock can count.
+  claim @clock - old @clock < 21_600 * ticks_per_second
+  claim if result is :not_in_time { has_no_gap(@balls, shot, @clock, 21_600) }
+  claim if result is :not_ever { has_no_gap(@balls, shot, @clock, seconds_left(@clock)) }
 
-  period = @seconds_to_repeat()
-  for seconds in 0..period {
+  repeat = @seconds_to_repeat()
+  for seconds in 0..(repeat else patience) {
     // Every shorter wait has been tried.
     invariant has_no_gap(@balls, shot, @clock, seconds)
 
     start = @clock + seconds * ticks_per_second
     if nearest_approach(@balls, shot, start) is not some(near) or near.gap > 0 {
       @clock = start
-      return true
+      return :found
     }
   }
 
+  period = repeat else return :not_in_time
   prove every seconds in 0..seconds_left(@clock) {
     not is_clear(@balls, shot, @clock + seconds * ticks_per_second, 1)
   } by {
     stays_full(@balls, shot, @clock, period, seconds)
   }
 
-  false
+  :not_ever
 }
 
 spec fn seconds_left(clock: Int) -> Int { (Int.max_value() - clock) / ticks_per_second }

@@ -73,7 +73,7 @@ test "whichever hundredth of a swing a ball arrives in, it hits her, and isn't i
     touch = first_touch(ball, next.shot, hasty.clock)
 
     var patient = copy hasty
-    expect patient.wait_for_gap(next.shot)
+    expect patient.wait_for_gap(next.shot) is :found
     expect first_touch(ball, next.shot, patient.clock) is none
 
     hasty.swing(next)
@@ -119,7 +119,7 @@ test "a gap is safe, and no earlier second was" (swings: List<Swing>) {
   var round = Round.new()
   for swing in swings.first_items(6) {
     before = round
-    if not round.wait_for_gap(swing.shot) { return }
+    if round.wait_for_gap(swing.shot) is not :found { return }
     for sooner in 0..round.clock - before.clock by 100 {
       var hasty = copy before
       hasty.wait(sooner)
@@ -136,35 +136,61 @@ test "the caddie waits for a ball to pass" {
   var round = Round.new()
   round.swing(swing_at(0))
   round.wait(11_500)
-  expect round.wait_for_gap(swing_at(0).shot)
+  expect round.wait_for_gap(swing_at(0).shot) is :found
   expect round.clock == 11_900
 }
 
-test "the sky repeats when every ball's petals come round together" {
+// One long shot with each of these counts of petals.
+fn sky_of(counts: [flight.Count]) -> Round {
   var round = Round.new()
-  for bend in [-90, -108, -120] {
-    swing = Swing { ..swing_at(0), shot: Shot { aim: 0, bend: Bend.whole(bend), reach: 300 } }
-    expect round.wait_for_gap(swing.shot)
+  for petals in counts {
+    swing = Swing {
+      ..swing_at(0),
+      shot: Shot { aim: 0, bend: Bend { laps: 1, petals }, reach: 480 },
+    }
+
+    expect round.wait_for_gap(swing.shot) is :found
     round.swing(swing)
   }
 
-  expect round.seconds_to_repeat() == 60 * 60  // 4, 5 and 6 petals
+  round
+}
+
+test "the sky repeats when every ball's petals come round together" {
+  expect sky_of([4, 5, 6]).seconds_to_repeat() == 60 * 60
+  expect sky_of([8, 9, 5]).seconds_to_repeat() == 6 * 60 * 60
+  expect sky_of([7, 52]).seconds_to_repeat() is none
+
+  // The minutes that these take to come round together wouldn't fit in an Int.
+  expect sky_of([7, 11, 13, 17, 19, 23, 29, 31, 37, 41, 43, 47, 53, 59, 61, 67]).seconds_to_repeat()
+    is none
 }
 
 // She has to move and to vary her shots, or the gap that she last swung in comes round again.
-test "low balls fill the sky, and then there's no gap" {
-  var round = Round.new()
+test "low balls fill the sky, and there's only said to be no gap ever if it repeats in six hours" {
+  set_time_limit(120s)
+
+  (counts, verdict) =
+    each<(List<flight.Count>, Gap)>(([], :not_ever), ([7], :not_ever), ([7, 52], :not_in_time))
+  var round = sky_of(counts)
   var swing = Swing { ..swing_at(0), shot: Shot { aim: 0, bend: Bend.whole(0), reach: 130 } }
-  while round.wait_for_gap(swing.shot) {
+  var outcome = round.wait_for_gap(swing.shot)
+  while outcome is :found {
     expect round.balls.size < 200
     round.swing(swing)
     swing.shot.aim = flight.bearing_of(swing.shot.aim - 1100)
     swing.shot.bend = Bend.whole(if swing.shot.bend == Bend.whole(0) { 180 } else { 0 })
+    outcome = round.wait_for_gap(swing.shot)
   }
 
-  round.wait(100 * each(0, 1, 77, 100_000))
-  round.swing(swing)
-  expect round.hit is not none
+  expect outcome == verdict
+  for seconds in [0, 1, 77, 21_599, 100_000] {
+    if verdict is :not_in_time and seconds >= 21_600 { continue }
+    var hasty = copy round
+    hasty.wait(100 * seconds)
+    hasty.swing(swing)
+    expect hasty.hit is not none
+  }
 }
 
 test "the last putt waits for the last figure to close, unless she's been hit" {
