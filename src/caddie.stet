@@ -1,5 +1,5 @@
 // Follows a script step by step, until it ends or a ball hits her.
-import ./flight { Bearing, Bend, Degrees, Reach, Shot, bearing_of }
+import ./flight { Bearing, Bend, Count, Degrees, Reach, Shot, bearing_of }
 import ./murmur { Mistake }
 import ./round { Cue, Depth, Round, Swing }
 import ./script { Amount, Script, Step }
@@ -32,6 +32,7 @@ type Caddie {
   aim: Bearing = 0,
   depth: Setting = Setting { value: 1 },
   bend: Setting = Setting { value: 0 },
+  petals: Count? = none,  // if they were asked for by number
   reach: Setting = Setting { value: 400 },
   via: List<Int> = [],  // the lines that played the routines we're in, outermost first
   turns: Int = 0,       // how many times repeats have gone round, and routines been played
@@ -147,7 +148,14 @@ fn Caddie.follow(edit self, plan: Script, steps: [Step], nesting: Int) {
       :turn(angle) => @aim = bearing_of(@aim + angle)
       :pick(club) => @depth.change(:exactly(club.depth), line)
       :change_club(deeper_by) => @depth.change(:changed_by(deeper_by), line)
-      :bend(amount) => @bend.change(amount, line)
+      :bend(amount) => {
+        @bend.change(amount, line)
+        if amount is :exactly(_) { @petals = none }
+      }
+      :bend_for(amount, petals) => {
+        @bend.change(amount, line)
+        @petals = petals
+      }
       :reach(amount) => @reach.change(amount, line)
       :swing => {
         swing = @swing(line)
@@ -185,7 +193,8 @@ fn Caddie.shot(self) -> Shot {
   )
   reach = Reach.of(@reach.value)
     else fail @reach.mistake("she can give it from 130 to 480, and this comes to {@reach.value}")
-  Shot { aim: @aim, bend: Bend.whole(degrees), reach }
+  bend = if @petals is some(petals) { Bend.nearest(degrees, petals) } else { Bend.whole(degrees) }
+  Shot { aim: @aim, bend, reach }
 }
 
 fn Caddie.swing(self, line: Int) -> Swing {

@@ -21,6 +21,23 @@ test "she starts with a straight drive, and keeps each setting until it's change
   expect balls[1].struck_at == 1200
 }
 
+test "a count of petals outlasts more and less, and a plain bend drops it" {
+  (said, laps, petals) = each(
+    ("", 2, 7),
+    ("hook it 30 more", 1, 7),
+    ("hook it 60 less", 3, 7),
+    ("slice it 100 more", 4, 7),
+    ("hook it 20 more, hook it 20 more, hook it 40 less", 2, 7),
+    ("hook it 30 more for 5 petals", 1, 5),
+    ("hook it 60", 1, 3),
+    ("slice it 60", 2, 3),
+    ("keep it straight, hook it 90 more", 1, 4),
+  )
+  balls = played("hook it 77 for 7 petals, swing, {said}, wait for a gap, swing").balls
+  expect balls.map(ball => ball.swing.shot.bend)
+    == [Bend { laps: 2, petals: 7 }, Bend { laps, petals }]
+}
+
 test "a ball remembers the line that launched it, and the way there" {
   balls = played("""
     remember the shot: wait for a gap
@@ -48,6 +65,9 @@ test "a loop can go through the whole bag" {
 test "a shot that she can't play names the line that spoiled it" {
   expect complaint("\nhook it 180\nswing") == "2: she can hook it 179 at most"
   expect complaint("slice it 181\nwait for a gap") == "1: she can slice it 180 at most"
+  expect complaint("hook it for 7 petals\nhook it 90 more\nswing")
+    == "2: she can hook it 179 at most"
+  expect complaint("slice it 181 for 1 petal\nswing") == "1: she can slice it 180 at most"
   expect complaint("give it 81 more\nswing")
     == "1: she can give it from 130 to 480, and this comes to 481"
   expect complaint("give it 140\ngive it 11 less\nswing")
@@ -65,6 +85,23 @@ test "a full sky is a mistake, and not an endless wait" {
     that's it
     """)
     == "2: the sky's full: no gap will ever come for this shot"
+}
+
+test "a full sky that takes years to repeat isn't said to be full for ever" {
+  set_time_limit(120s)
+
+  var source = "give it 480"
+  for petals in [7, 11, 13, 17, 19, 23] {
+    source.add(", hook it for {petals} petals, wait for a gap, swing")
+  }
+
+  expect complaint("""
+    {source}, give it 130, 100 times:
+      keep it straight, wait for a gap, swing, aim left 11
+      slice it 180, wait for a gap, swing, aim left 11
+    that's it
+    """)
+    == "3: the sky's full: no gap comes for this shot in under six hours"
 }
 
 test "a million turns and plays are allowed, and the next is a mistake" {
@@ -85,6 +122,8 @@ test "a long chain of routines doesn't overflow the stack" {
 // The model follows README.md's table, one order at a time, and has no parser.
 type Small = Int where 0 <= it <= 3
 
+type Few = Int where 1 <= it <= 14
+
 type Order =
   | aim(Bearing)
   | aim_left(Bearing)
@@ -94,6 +133,8 @@ type Order =
   | club_up
   | hook(Small)
   | slice(Small)
+  | hook_for(Small, Few)
+  | slice_for(Few)
   | hook_more
   | straight
   | give(Reach)
@@ -114,6 +155,8 @@ fn Order.words(self) -> Text {
     :club_up => "club up"
     :hook(size) => "hook it {50 * size}"
     :slice(size) => "slice it {60 * size}"
+    :hook_for(size, petals) => "hook it {50 * size} for {petals} petals"
+    :slice_for(petals) => "slice it for {petals} petals"
     :hook_more => "hook it 15 more"
     :straight => "keep it straight"
     :give(reach) => "give it {reach}"
@@ -129,12 +172,28 @@ type Model {
   aim: Int = 0,
   depth: Int = 1,
   bend: Int = 0,
+  petals: Few? = none,
   reach: Int = 400,
   is_refused: Bool = false,
 }
 
+// Tries each bend that's back on the tee after the count, from the most hooked.
+fn Model.exact_bend(self) -> Bend {
+  petals = @petals else return Bend.whole(@bend)
+  laps = List
+      .filled_by(petals, at => at + 1)
+      .filter(
+        laps => List.filled_by(petals, pass => pass * laps % petals).count(at => at == 0) == 1
+      )
+      .min_by(laps => ((360.0 * F64(laps) / F64(petals) - 180.0 - F64(@bend)).abs() * 1e6).round())
+    else panic("one lap always closes in the count")
+  Bend { laps, petals }
+}
+
 fn Model.obey(edit self, order: Order, cue: Cue) {
   if @is_refused or @round.hit is not none { return }
+  if order is :hook(_) | :slice(_) | :straight { @petals = none }
+  if order is :hook_for(_, petals) | :slice_for(petals) { @petals = petals }
   match order {
     :aim(angle) => @aim = angle
     :aim_left(angle) => @aim -= angle
@@ -142,7 +201,8 @@ fn Model.obey(edit self, order: Order, cue: Cue) {
     :take_iron(size) => @depth = 2 * size + 3
     :club_down => @depth += 1
     :club_up => @depth -= 1
-    :hook(size) => @bend = -50 * size
+    :hook(size) | :hook_for(size, _) => @bend = -50 * size
+    :slice_for(_) => @bend = 90
     :slice(size) => @bend = 60 * size
     :hook_more => @bend -= 15
     :straight => @bend = 0
@@ -152,7 +212,7 @@ fn Model.obey(edit self, order: Order, cue: Cue) {
     :swing | :swing_in_a_gap => {
       @is_refused = not (1 <= @depth <= 10 and @bend > -180 and @reach >= 130)
       if @is_refused { return }
-      shot = Shot { aim: @aim.floor_mod(36_000), bend: Bend.whole(@bend), reach: @reach }
+      shot = Shot { aim: @aim.floor_mod(36_000), bend: @exact_bend(), reach: @reach }
       if order is :swing_in_a_gap { expect @round.wait_for_gap(shot) is :found }
       @round.swing(Swing { shot, depth: @depth, cue })
     }

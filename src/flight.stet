@@ -42,6 +42,34 @@ pub fn Bend.whole(degrees: Degrees) -> Bend {
   Bend { laps: (180 + degrees) / common, petals: 360 / common }
 }
 
+// How far a bend of `laps` in `petals` is from one of `degrees`. It's in degrees, times the petals.
+spec fn distance(laps: Int, petals: Int, degrees: Int) -> Int {
+  (360 * laps - (180 + degrees) * petals).abs()
+}
+
+// Of the bends that close a figure in exactly `petals`, the nearest to `degrees`. Of two as near,
+// it's the more hooked.
+pub fn Bend.nearest(degrees: Degrees, petals: Count) -> Bend {
+  claim result.petals == petals
+  claim every laps in 1..=petals {
+    if laps.gcd(petals) == 1 and laps != result.laps {
+      distance(result.laps, petals, degrees) < distance(laps, petals, degrees)
+        or (distance(result.laps, petals, degrees) == distance(laps, petals, degrees)
+          and result.laps < laps)
+    }
+  }
+
+  wanted = (180 + degrees) * petals
+  var best: Count = 1
+  for laps in 2..petals {
+    if (360 * laps - wanted).abs() < (360 * best - wanted).abs() and laps.gcd(petals) == 1 {
+      best = laps
+    }
+  }
+
+  Bend { laps: best, petals }
+}
+
 pub fn Bend.degrees(self) -> F64 { F64(360 * @laps - 180 * @petals) / F64(@petals) }
 
 // How far from the planet's centre a ball gets. It has to clear the tee and stay on the paper.

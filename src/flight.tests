@@ -10,6 +10,34 @@ fn shot_bent(bend: Bend) -> Shot { Shot { aim: 0, bend, reach: 300 } }
 expect [0, -60, -90, -108, -120, -150, -1, 180].map(degrees => Bend.whole(degrees).petals)
   == [2, 3, 4, 5, 6, 12, 360, 1]
 
+expect Bend.nearest(-77, 7).degrees() == -540.0 / 7.0  // a hook of 77 1/7
+expect Bend.nearest(-60, 1) == Bend.whole(180)
+expect Bend.nearest(180, 2) == Bend.whole(0)
+expect Bend.nearest(0, 4) == Bend.whole(-90)  // as near as a slice of 90
+expect Bend.nearest(-179, 360) == Bend.whole(-179)
+
+test "a whole bend is the nearest for its own petals" {
+  for degrees in -179..=180 {
+    expect Bend.nearest(degrees, Bend.whole(degrees).petals) == Bend.whole(degrees)
+  }
+}
+
+test "a shot that's asked for any count of petals is back on its tee after that many, and no sooner" (
+  aim: Bearing,
+  degrees: Degrees,
+) {
+  for petals in 1..=360 {
+    shot = Shot { aim, bend: Bend.nearest(degrees, petals), reach: 300 }
+    expect -179.0 <= shot.bend.degrees() <= 180.0
+
+    // This is a hundredth before the pass ends, so a ball can't jump to the tee and be counted.
+    for pass in 1..=petals {
+      from_tee = (shot.position(pass * 6000 - 1) - shot.position(0)).length()
+      expect (from_tee < 0.3) == (pass == petals)
+    }
+  }
+}
+
 // These tees would be 51.4286, 5.625 and 16.875 degrees anticlockwise of the top.
 expect shot_bent(Bend { laps: 2, petals: 7 }).tee() == 30_857
 expect shot_bent(Bend { laps: 1, petals: 32 }).tee() == 35_438

@@ -82,6 +82,20 @@ test "a round from a word processor is played" with scenarios {
   })
 }
 
+test "a shot that's asked for seven petals takes seven minutes to close" with scenarios {
+  with_tool(() => {
+    run = run_command("", input: "hook it for 7 petals, swing\n")
+    expect run.exit_code == 0 and run.stderr.starts_with("1 miss in 7:01.00")
+
+    three = run_command("", input: """
+      hook it 77 for 7 petals, swing
+      wait 115, hook it 30 more, wait for a gap, swing
+      hook it 120, wait for a gap, swing
+      """)
+    expect three.exit_code == 0 and three.stderr.starts_with("3 misses in 8:57.00")
+  })
+}
+
 // Its figures come to 27 × 360 + 2 × 120 + 40 petals.
 const ten_thousand_petals = """
   hook it 77

@@ -1,7 +1,7 @@
 // Reads the text of a round into the steps that it asks for.
 import unicode
 import ./clubs { Club }
-import ./flight { Bearing, Ticks, bearing_of }
+import ./flight { Bearing, Count, Ticks, bearing_of }
 import ./murmur { Phrase }
 import ./papers { Colour, Pack, Papers }
 import ./stack
@@ -15,6 +15,7 @@ pub type Action =
   | pick(Club)
   | change_club(deeper_by: Int)
   | bend(Amount)
+  | bend_for(Amount, petals: Count)
   | reach(Amount)
   | swing
   | wait(Ticks)
@@ -123,8 +124,8 @@ fn Parser.action(self, phrase: Phrase) -> Action {
     ["club", "down"] => :change_club(1)
     ["club", "up"] => :change_club(-1)
     ["keep", "straight"] => :bend(:exactly(0))
-    ["hook", ..] => :bend(amount(phrase, sign: -1))
-    ["slice", ..] => :bend(amount(phrase, sign: 1))
+    ["hook", ..] => bend(phrase, sign: -1)
+    ["slice", ..] => bend(phrase, sign: 1)
     ["give", ..] => :reach(amount(phrase, sign: 1))
     ["swing"] => :swing
     ["wait", "gap"] => :wait_for_gap
@@ -148,6 +149,22 @@ fn club(phrase: Phrase) -> Club {
   name = phrase.words[1..].join(" ").replace("-", " ")
   clubs.called(name)
     else fail phrase.mistake("there's no \"{name}\": take the driver, a 2 to 9 iron or the wedge")
+}
+
+// The "it" and "for" of "hook it 77 for 7 petals" only soothe, so they're gone by now.
+fn bend(phrase: Phrase, sign: Int) -> Action {
+  [_, .., number, "petal" | "petals"] = phrase.words else return :bend(amount(phrase, sign))
+
+  petals = count_of(phrase, number)
+  rest = Phrase { line: phrase.line, words: phrase.words[..phrase.words.size - 2] }
+  :bend_for(if rest.words.size == 1 { :exactly(sign * 90) } else { amount(rest, sign) }, petals)
+}
+
+// One message does for every bad count, so that -1 and a number too big to read get the range too.
+fn count_of(phrase: Phrase, word: Str) -> Count {
+  mistake = phrase.mistake("a count is a whole number from 1 to 360, but I heard \"{word}\"")
+  number = phrase.whole_number(word) catch _ { fail mistake }
+  Count.of(number) else fail mistake
 }
 
 fn amount(phrase: Phrase, sign: Int) -> Amount {

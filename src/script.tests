@@ -20,6 +20,19 @@ expect actions("hook it 60, slice it 20, keep it straight")
 expect actions("hook it 5 more, hook it 5 less, slice it 5 more")
   == [:bend(:changed_by(-5)), :bend(:changed_by(5)), :bend(:changed_by(5))]
 
+expect actions("hook it 77 for 7 petals, slice it 20 for 1 petal, hook it 5 less for 360 petals")
+  == [:bend_for(:exactly(-77), 7), :bend_for(:exactly(20), 1), :bend_for(:changed_by(5), 360)]
+
+expect actions("hook it for 7 petals, slice it for 77 petal")
+  == [:bend_for(:exactly(-90), 7), :bend_for(:exactly(90), 77)]
+
+test "a bad count is a mistake that gives the range, even if it's never played" {
+  count = each("0", "361", "-1", "2.5", "seven", "99999999999999999999")
+  said = each("hook it for {count} petals", "slice it 20 for {count} petals")
+  expect complaint("0 times:\n{said}\nthat's it")
+    == "2: a count is a whole number from 1 to 360, but I heard \"{count}\""
+}
+
 expect actions("give it 300, give it 20 less") == [:reach(:exactly(300)), :reach(:changed_by(-20))]
 expect actions("wait 1.5 seconds, wait for a gap, and swing") == [:wait(150), :wait_for_gap, :swing]
 
