@@ -1,6 +1,7 @@
 // Follows a script step by step, until it ends or a ball hits her.
 import ./flight { Bearing, Bend, Count, Degrees, Reach, Shot, bearing_of }
 import ./murmur { Mistake }
+import ./ring
 import ./round { Cue, Depth, Round, Swing }
 import ./script { Amount, Script, Step }
 
@@ -157,11 +158,8 @@ fn Caddie.follow(edit self, plan: Script, steps: [Step], nesting: Int) {
         @petals = petals
       }
       :reach(amount) => @reach.change(amount, line)
-      :swing => {
-        swing = @swing(line)
-        @check_room(swing)
-        @round.swing(swing)
-      }
+      :swing => @swing(line)
+      :swing_ring(folds) => @swing_ring(folds, line)
       :wait(ticks) if ticks <= last_tick - @round.clock => @round.wait(ticks)
       :wait(_) => fail Mistake { line, message: "that's longer than my watch can count" }
       :wait_for_gap => @wait_for_gap(line)
@@ -197,13 +195,35 @@ fn Caddie.shot(self) -> Shot {
   Shot { aim: @aim, bend, reach }
 }
 
-fn Caddie.swing(self, line: Int) -> Swing {
+fn Caddie.swing(edit self, line: Int) {
+  proved require @round.hit is none
+
   depth = Depth.of(@depth.value)
     else fail @depth.mistake("the bag only runs from the driver down to the wedge")
-  Swing { shot: @shot(), depth, cue: Cue { line, via: @via.reversed() } }
+  swing = Swing { shot: @shot(), depth, cue: Cue { line, via: @via.reversed() } }
+  @check_room(swing)
+  @round.swing(swing)
+}
+
+fn Caddie.swing_ring(edit self, folds: Count, line: Int) {
+  proved require @round.hit is none
+
+  // No ball ever hits her during a ring.
+  claim @round.hit is none
+
+  first = @shot()
+  for aim in ring.aims(first.aim, folds, first.petals()) {
+    @aim = aim
+    @wait_for_gap(line)
+    @swing(line)
+  }
+
+  @aim = first.aim
 }
 
 fn Caddie.wait_for_gap(edit self, line: Int) {
+  proved require @round.hit is none
+
   match @round.wait_for_gap(@shot()) {
     :found => {}
     :not_in_time => fail Mistake {

@@ -142,6 +142,7 @@ type Order =
   | swing
   | wait(u16)
   | swing_in_a_gap
+  | ring(Few)
 
 fn decimal(hundredths: Int) -> Text { "{hundredths / 100}.{(hundredths % 100).zero_pad(2)}" }
 
@@ -164,6 +165,7 @@ fn Order.words(self) -> Text {
     :swing => "swing"
     :wait(ticks) => "wait {decimal(ticks)} seconds"
     :swing_in_a_gap => "wait for a gap, and swing"
+    :ring(folds) => "swing a ring of {folds}"
   }
 }
 
@@ -216,7 +218,26 @@ fn Model.obey(edit self, order: Order, cue: Cue) {
       if order is :swing_in_a_gap { expect @round.wait_for_gap(shot) is :found }
       @round.swing(Swing { shot, depth: @depth, cue })
     }
+    :ring(folds) => {
+      (first, earlier) = (@aim, @round.balls.size)
+      for at in 0..folds {
+        @aim = first + share_of(36_000 * at, folds)
+        @obey(:swing_in_a_gap, cue)
+        if @is_refused { return }
+        if @petals_since(earlier) % folds == 0 { break }
+      }
+
+      @aim = first
+    }
   }
+}
+
+fn Model.petals_since(self, ball: Int) -> Int {
+  @round.balls[ball..].sum(later => later.swing.shot.petals())
+}
+
+fn share_of(hundredths: Int, shares: Int) -> Int {
+  hundredths.mul_div(1, shares, :half_up) else panic("there's at least one share")
 }
 
 type Orders = List<Order> where it.size <= 8
@@ -259,6 +280,23 @@ test "the caddie's gap is for the shot that she's about to play" {
   setup = "swing, aim at 30, wait 120"
   expect played("{setup}, swing").hit is not none
   expect played("{setup}, wait for a gap, swing").hit is none
+}
+
+test "a ring waits for its gaps, even if a swing would have been hit" {
+  setup = "swing, aim at 30, wait 120"
+  expect played("{setup}, swing").hit is not none
+
+  ringed = played("{setup}, swing a ring of 8")
+  expect ringed.hit is none and ringed.balls.size == 5
+  expect ringed == played("{setup}, 4 times: wait for a gap, swing, aim right 45, that's it")
+}
+
+test "a ring has the mistakes and the limits of its swings, and isn't a repeat" {
+  expect complaint("hook it 180\nswing a ring of 3") == "1: she can hook it 179 at most"
+  expect complaint("club up\nswing a ring of 3").starts_with("1: the bag only runs")
+  expect complaint("hook it 77\nswing a ring of 29")
+    == "2: a round may have 10,000 petals, and this shot's bend makes 360 petals, which comes to 10,080"
+  expect complaint("1000000 times: that's it, swing a ring of 12") == "none"
 }
 
 // Counts passes until the ball is back on the tee.
@@ -304,6 +342,16 @@ fn Caddie.after(self, source: Str) -> Caddie {
 fn Caddie.refusal(self, source: Str) -> Text {
   _ = @after(source) catch mistake { return "{mistake.line}: {mistake.message}" }
   "none"
+}
+
+test "a ring finds that the sky's full before it finds that the club is wrong" {
+  var full = Caddie {}.after("give it 130")
+  while full.refusal("wait for a gap") == "none" {
+    bend = if full.bend.value == 0 { 180 } else { 0 }
+    full = full.after("wait for a gap, swing, aim left 11, slice it {bend}")
+  }
+
+  expect full.refusal("club up\nswing a ring of 3").starts_with("2: the sky's full")
 }
 
 // Waits until she'd be hit in her next swing.

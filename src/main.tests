@@ -96,6 +96,52 @@ test "a shot that's asked for seven petals takes seven minutes to close" with sc
   })
 }
 
+const collar = """
+  remember the collar:
+  swing a ring of 21
+  that's it
+  hook it for 7 petals, give it 200, play the collar
+  wait 175, swing
+  """
+
+const sky_that_takes_years = """
+  give it 480
+  hook it for 7 petals, swing a ring of 1
+  hook it for 11 petals, swing a ring of 1
+  hook it for 13 petals, swing a ring of 1
+  hook it for 17 petals, swing a ring of 1
+  hook it for 19 petals, swing a ring of 1
+  hook it for 23 petals, swing a ring of 1
+  give it 130, 100 times:
+  keep it straight, swing a ring of 1, aim left 11
+  slice it 180, swing a ring of 1, aim left 11
+  that's it
+  """
+
+test "a ring is finished, blamed or refused as its swings would be" with scenarios {
+  set_time_limit(120s)
+
+  (source, exit_code, says) = each(
+    ("hook it 90, swing a ring of 12\n", 0, "3 misses in 4:08.00"),
+    (collar, 1, "from line 2 (by way of 4).\nFrozen at 3:03.65"),
+    ("hook it 77\nswing a ring of 29\n", 2, "line 2: a round may have 10,000 petals"),
+    (
+      "swing\n0 times: swing a ring of 361, that's it\n",
+      2,
+      "line 2: a count is a whole number from 1 to 360",
+    ),
+    (
+      sky_that_takes_years,
+      2,
+      "line 10: the sky's full: no gap comes for this shot in under six hours",
+    ),
+  )
+  with_tool(() => {
+    run = run_command("", input: source)
+    expect run.exit_code == exit_code and run.stderr.contains(says)
+  })
+}
+
 // Its figures come to 27 × 360 + 2 × 120 + 40 petals.
 const ten_thousand_petals = """
   hook it 77

@@ -18,6 +18,7 @@ pub type Action =
   | bend_for(Amount, petals: Count)
   | reach(Amount)
   | swing
+  | swing_ring(folds: Count)
   | wait(Ticks)
   | wait_for_gap
   | repeat(times: Int, steps: List<Step>)
@@ -128,6 +129,7 @@ fn Parser.action(self, phrase: Phrase) -> Action {
     ["slice", ..] => bend(phrase, sign: 1)
     ["give", ..] => :reach(amount(phrase, sign: 1))
     ["swing"] => :swing
+    ["swing", "ring", "of", folds] => :swing_ring(count_of(phrase, folds))
     ["wait", "gap"] => :wait_for_gap
     ["wait", "second"] => :wait(flight.ticks_per_second)
     ["wait", seconds] | ["wait", seconds, "second" | "seconds"] => :wait(phrase.hundredths(seconds))

@@ -26,9 +26,13 @@ expect actions("hook it 77 for 7 petals, slice it 20 for 1 petal, hook it 5 less
 expect actions("hook it for 7 petals, slice it for 77 petal")
   == [:bend_for(:exactly(-90), 7), :bend_for(:exactly(90), 77)]
 
+expect actions("swing a ring of 360, swing a ring of 1 2 times")
+  == [:swing_ring(360), :repeat(2, [Step { line: 1, action: :swing_ring(1) }])]
+
 test "a bad count is a mistake that gives the range, even if it's never played" {
   count = each("0", "361", "-1", "2.5", "seven", "99999999999999999999")
-  said = each("hook it for {count} petals", "slice it 20 for {count} petals")
+  said =
+    each("hook it for {count} petals", "slice it 20 for {count} petals", "swing a ring of {count}")
   expect complaint("0 times:\n{said}\nthat's it")
     == "2: a count is a whole number from 1 to 360, but I heard \"{count}\""
 }

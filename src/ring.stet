@@ -1,0 +1,26 @@
+// The sums for a ring: copies of one shot, spaced so that their pattern repeats around her.
+import ./flight { Bearing, Count, turned }
+
+// The aim of each shot in a ring of `folds`. They're each measured from the first, so that their
+// rounding doesn't add up.
+pub fn aims(first: Bearing, folds: Count, petals: Count) -> List<Bearing> {
+  // One more copy would retrace the first.
+  shots = folds / folds.gcd(petals)
+  List.filled_by(shots, at => turned(first, at, folds))
+}
+
+expect aims(35_000, 12, 4) == [35_000, 2000, 5000]
+expect aims(0, 12, 5).size == 12
+expect aims(0, 7, 14) == [0]
+expect aims(0, 7, 1) == [0, 5143, 10_286, 15_429, 20_571, 25_714, 30_857]
+expect aims(0, 64, 16) == [0, 563, 1125, 1688]  // Halves go clockwise.
+
+test "a ring has the fewest shots whose petals can be shared among its folds" {
+  for folds in 1..=360 {
+    for petals in 1..=360 {
+      var fewest = 1
+      while fewest * petals % folds != 0 { fewest += 1 }
+      expect aims(0, folds, petals).size == fewest
+    }
+  }
+}
