@@ -1,7 +1,10 @@
+import math { tau }
 import random
 import vectors { Vec2, vec2 }
 import ./caddie
 import ./enclosure { Cut, Enclosure }
+import ./flight { Bearing, Bend, Count }
+import ./ring
 import ./samples
 import ./script
 
@@ -152,4 +155,47 @@ test "what drops out of a finished round is just what its cuts enclose" (seed: u
 
 test "what drops out of a frozen round is just what its cuts enclose" (seed: u64) {
   expect_only_enclosed_places_drop(samples.frozen(seed), seed)
+}
+
+// A pass is 120 segments, with the tip of its petal half way along.
+fn tip_angle(petal: [Point]) -> F64 { F64(petal[60].y).atan2(F64(petal[60].x)) }
+
+fn expect_ring(cuts: [List<Point>], folds: Int) {
+  var petals = List<[Point]>()
+  for cut in cuts {
+    for start in 0..cut.size - 1 by 120 { petals.push(cut[start..=start + 120]) }
+  }
+
+  petals.sort_by(petal => tip_angle(petal))
+  turn = vec2((tau / F64(folds)).cos(), (tau / F64(folds)).sin())
+  for at, petal in petals {
+    // No petal is cut twice, or anywhere near it.
+    if at > 0 {
+      expect tip_angle(petal) - tip_angle(petals[at - 1]) > tau / F64(petals.size) / 2.0
+    }
+
+    other = petals[(at + petals.size / folds) % petals.size]
+    for step, point in petal {
+      expect (millimetres(point).rotate(turn) - millimetres(other[step])).length() < 0.1
+    }
+  }
+}
+
+test "a ring that's played has the same cuts when it's turned, and retraces nothing" {
+  (folds, petals) = (each(1, 2, 7, 12, 21), each(1, 4, 7))
+  stack = layers_of("aim at 1.01, hook it for {petals} petals, swing a ring of {folds}")
+  expect_ring(stack[1].scores, folds)
+}
+
+// The longest shots show the rounding of their aims the most.
+test "any ring within the limits has the same cuts when it's turned, and retraces nothing" (
+  aim: Bearing,
+  folds: Count,
+  bend: Bend,
+) {
+  set_time_limit(120s)
+
+  shots = ring.aims(aim, folds, bend.petals).map(turned => Shot { aim: turned, bend, reach: 480 })
+  if shots.size * bend.petals > 10_000 { return }
+  expect_ring(shots.map(shot => cut_path(shot, 360 * 6000)), folds)
 }

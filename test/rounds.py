@@ -1,5 +1,6 @@
 #!/usr/bin/env python3
 # Plays each example round with the built program, $PROGRAM, and checks the SVG that it writes.
+import cmath
 import math
 import os
 import pathlib
@@ -51,6 +52,27 @@ def check(name, source, exit_code, balls, says=""):
     for cut in cuts:
         assert all(119.99 < math.hypot(x, y) < 480.01 for x, y in cut), f"{name}: out of orbit"
         assert exit_code == 1 or cut[0] == cut[-1], f"{name}: a figure isn't closed"
+    return cuts
+
+
+def check_ring(petals, folds, balls):
+    name = f"a ring of {folds} with {petals} petals"
+    source = f"give it 480, aim at 0.01, hook it for {petals} petals, swing a ring of {folds}"
+    cuts = check(name, source.encode(), 0, balls)
+
+    # A pass is 120 segments, with the tip of its petal half way along.
+    passes = [
+        [complex(*point) for point in cut[start : start + 121]]
+        for cut in cuts
+        for start in range(0, len(cut) - 1, 120)
+    ]
+    passes.sort(key=lambda petal: cmath.phase(petal[60]))
+    assert len(passes) == petals * balls, name
+    turn = cmath.rect(1, math.tau / folds)
+    for at, petal in enumerate(passes):
+        assert abs(petal[60] - passes[at - 1][60]) > 0.2, f"{name}: a petal is retraced"
+        turned = passes[(at + len(passes) // folds) % len(passes)]
+        assert all(abs(a * turn - b) < 0.1 for a, b in zip(petal, turned)), f"{name}: lopsided"
 
 
 def check_refused(source, says):
@@ -82,6 +104,7 @@ check(
     says="360:40.00",
 )
 check("the longest figure", b"give it 480, slice it 179, take the wedge, swing", 0, 1)
+check_ring(petals=27, folds=359, balls=359)
 
 check_refused(b"hook it 90, 1001 times: wait for a gap, swing, aim right 7, that's it", "1,000 misses")
 check_refused(b"hook it 77, 200 times: wait for a gap, swing, aim right 7, that's it", "10,000 petals")
