@@ -31,6 +31,7 @@ fn Setting.mistake(self, message: Str) -> Mistake { Mistake { line: @line, messa
 type Caddie {
   round: Round = Round.new(),
   aim: Bearing = 0,
+  between: Bearing? = none,  // the aim between the petals of the last swing or ring
   depth: Setting = Setting { value: 1 },
   bend: Setting = Setting { value: 0 },
   petals: Count? = none,  // if they were asked for by number
@@ -147,6 +148,10 @@ fn Caddie.follow(edit self, plan: Script, steps: [Step], nesting: Int) {
     match step.action {
       :aim_at(bearing) => @aim = bearing
       :turn(angle) => @aim = bearing_of(@aim + angle)
+      :aim_between => @aim = @between else fail Mistake {
+        line,
+        message: "there are no petals to aim between until she has swung",
+      }
       :pick(club) => @depth.change(:exactly(club.depth), line)
       :change_club(deeper_by) => @depth.change(:changed_by(deeper_by), line)
       :bend(amount) => {
@@ -203,6 +208,7 @@ fn Caddie.swing(edit self, line: Int) {
   swing = Swing { shot: @shot(), depth, cue: Cue { line, via: @via.reversed() } }
   @check_room(swing)
   @round.swing(swing)
+  @between = ring.between(@aim, swing.shot.petals())
 }
 
 fn Caddie.swing_ring(edit self, folds: Count, line: Int) {
@@ -212,13 +218,15 @@ fn Caddie.swing_ring(edit self, folds: Count, line: Int) {
   claim @round.hit is none
 
   first = @shot()
-  for aim in ring.aims(first.aim, folds, first.petals()) {
+  aims = ring.aims(first.aim, folds, first.petals())
+  for aim in aims {
     @aim = aim
     @wait_for_gap(line)
     @swing(line)
   }
 
   @aim = first.aim
+  @between = ring.between(first.aim, aims.size * first.petals())
 }
 
 fn Caddie.wait_for_gap(edit self, line: Int) {

@@ -128,6 +128,7 @@ type Order =
   | aim(Bearing)
   | aim_left(Bearing)
   | aim_right(Bearing)
+  | aim_between
   | take_iron(Small)
   | club_down
   | club_up
@@ -151,6 +152,7 @@ fn Order.words(self) -> Text {
     :aim(angle) => "aim at {decimal(angle)}"
     :aim_left(angle) => "aim left {decimal(angle)}"
     :aim_right(angle) => "aim right {decimal(angle)}"
+    :aim_between => "aim between the petals"
     :take_iron(size) => "take the {2 * size + 3} iron"
     :club_down => "club down"
     :club_up => "club up"
@@ -176,6 +178,7 @@ type Model {
   bend: Int = 0,
   petals: Few? = none,
   reach: Int = 400,
+  last_played: (Int, Int)? = none,  // the aim of the last swing or ring, and all its petals
   is_refused: Bool = false,
 }
 
@@ -200,6 +203,10 @@ fn Model.obey(edit self, order: Order, cue: Cue) {
     :aim(angle) => @aim = angle
     :aim_left(angle) => @aim -= angle
     :aim_right(angle) => @aim += angle
+    :aim_between => match @last_played {
+      some((aim, petals)) => @aim = aim + share_of(18_000, petals)
+      none => @is_refused = true
+    }
     :take_iron(size) => @depth = 2 * size + 3
     :club_down => @depth += 1
     :club_up => @depth -= 1
@@ -217,6 +224,7 @@ fn Model.obey(edit self, order: Order, cue: Cue) {
       shot = Shot { aim: @aim.floor_mod(36_000), bend: @exact_bend(), reach: @reach }
       if order is :swing_in_a_gap { expect @round.wait_for_gap(shot) is :found }
       @round.swing(Swing { shot, depth: @depth, cue })
+      @last_played = (@aim, shot.petals())
     }
     :ring(folds) => {
       (first, earlier) = (@aim, @round.balls.size)
@@ -228,6 +236,7 @@ fn Model.obey(edit self, order: Order, cue: Cue) {
       }
 
       @aim = first
+      @last_played = (first, @petals_since(earlier))
     }
   }
 }
@@ -289,6 +298,24 @@ test "a ring waits for its gaps, even if a swing would have been hit" {
   ringed = played("{setup}, swing a ring of 8")
   expect ringed.hit is none and ringed.balls.size == 5
   expect ringed == played("{setup}, 4 times: wait for a gap, swing, aim right 45, that's it")
+}
+
+test "aiming between the petals goes by what was played last, whatever has been said since" {
+  (said, aim) = each(
+    ("swing", 5500),
+    ("swing a ring of 12", 2500),
+    ("swing a ring of 12, aim between the petals", 2500),
+    ("swing a ring of 12, aim at 200, hook it 120, wait for a gap", 2500),
+    ("swing a ring of 12, aim at 200, hook it for 7 petals, wait for a gap, swing", 22_571),
+    ("swing a ring of 12, aim between the petals, swing a ring of 7", 3143),
+  )
+  expect Caddie {}.after("aim at 10, hook it 90, {said}, aim between the petals").aim == aim
+}
+
+test "there are no petals to aim between before any swing" {
+  expect complaint("swing 0 times, wait for a gap\naim between the petals\nswing")
+    == "2: there are no petals to aim between until she has swung"
+  expect complaint("remember x, aim between the petals, that's it, swing, play x") == "none"
 }
 
 test "a ring has the mistakes and the limits of its swings, and isn't a repeat" {

@@ -96,6 +96,12 @@ test "a shot that's asked for seven petals takes seven minutes to close" with sc
   })
 }
 
+const staggered = """
+  hook it 90, swing a ring of 12
+  aim between the petals, club down, give it 300
+  aim between the petals, wait 181, swing
+  """
+
 const collar = """
   remember the collar:
   swing a ring of 21
@@ -123,6 +129,7 @@ test "a ring is finished, blamed or refused as its swings would be" with scenari
 
   (source, exit_code, says) = each(
     ("hook it 90, swing a ring of 12\n", 0, "3 misses in 4:08.00"),
+    (staggered, 1, "Frozen at 3:09.62"),
     (collar, 1, "from line 2 (by way of 4).\nFrozen at 3:03.65"),
     ("hook it 77\nswing a ring of 29\n", 2, "line 2: a round may have 10,000 petals"),
     (

@@ -9,6 +9,17 @@ pub fn aims(first: Bearing, folds: Count, petals: Count) -> List<Bearing> {
   List.filled_by(shots, at => turned(first, at, folds))
 }
 
+// The aim that's half way from `first` to the next petal, when `petals` are spaced evenly.
+pub fn between(first: Bearing, petals: Int) -> Bearing {
+  require petals > 0
+
+  turned(first, 1, 2 * petals)
+}
+
+expect between(35_000, 12) == 500
+expect between(0, 7) == 2571
+expect between(0, 32) == 563
+
 expect aims(35_000, 12, 4) == [35_000, 2000, 5000]
 expect aims(0, 12, 5).size == 12
 expect aims(0, 7, 14) == [0]

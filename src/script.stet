@@ -12,6 +12,7 @@ pub type Amount = exactly(Int) | changed_by(Int)
 pub type Action =
   | aim_at(Bearing)
   | turn(Bearing)  // clockwise
+  | aim_between
   | pick(Club)
   | change_club(deeper_by: Int)
   | bend(Amount)
@@ -120,6 +121,7 @@ fn Parser.action(self, phrase: Phrase) -> Action {
   match phrase.words {
     ["aim", "right", degrees] => :turn(bearing_of(phrase.hundredths(degrees)))
     ["aim", "left", degrees] => :turn(bearing_of(-phrase.hundredths(degrees)))
+    ["aim", "between", "petal" | "petals"] => :aim_between
     ["aim", degrees] => :aim_at(bearing_of(phrase.hundredths(degrees)))
     ["take", ..] => :pick(club(phrase))
     ["club", "down"] => :change_club(1)

@@ -11,6 +11,8 @@ fn complaint(source: Str) -> Text {
 expect actions("aim at 382.5, aim right 30, aim left 30")
   == [:aim_at(2250), :turn(3000), :turn(33_000)]
 
+expect actions("aim between the petals") == [:aim_between]
+
 expect actions("take the 7-iron, take a 2 iron, club down, club up")
   == [:pick(:iron_7), :pick(:iron_2), :change_club(1), :change_club(-1)]
 
