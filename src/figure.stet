@@ -18,8 +18,6 @@ const visor_colour = "#e8392f"
 pub fn scene(played: Round) -> Html {
   figures = if played.hit is some(hit) { struck(played, hit) } else { putting(played) }
   """
-    <g fill="#fff" stroke="#2b2233" stroke-width="0.5" opacity="0.45">
-    {balls(played)}</g>
     <g stroke="#2b2233" stroke-width="0.8">
     {figures}</g>
     """
@@ -27,21 +25,26 @@ pub fn scene(played: Round) -> Html {
 
 fn putting(played: Round) -> Html {
   """
-    {planet()}{green}<g id="crouching">
+    {planet()}<circle cx="26.5" cy="-32" r="{ball_radius}" fill="#fff"/>
+    {green}<g id="crouching">
     {crouching}<g transform="translate(5 -93) rotate(14)">{face(played)}</g>
     </g>
 
     """
 }
 
+// The burst goes behind her, or it would hide her face. The caddie and the flag turn with her,
+// which keeps them clear of her and the tee.
 fn struck(played: Round, hit: Hit) -> Html {
   ball = ball_place(played, hit.ball)
   """
+    <path id="burst" d="M{burst(ball)}z" fill="#ffd83d"/>
+    <g id="orbiting" fill="#fff" stroke-width="0.5">
+    {balls(played)}</g>
     <g transform="rotate({degrees(golfer.stance(hit.during.shot))})">
-    {tee()}{planet()}<g id="standing">
+    {tee()}{planet()}{green}<g id="standing">
     {standing}<g transform="translate(0 {-head_height})">{face(played)}</g>
     </g></g>
-    <path d="M{burst(ball)}z" fill="#ffd83d"/>
     <circle id="culprit" cx="{ball.x.to_fixed(2)}" cy="{ball.y.to_fixed(2)}" r="{ball_radius}" fill="#fff"/>
 
     """
@@ -60,7 +63,7 @@ fn planet() -> Html {
 fn tee() -> Html {
   top = -(tee_height - ball_radius)
   """
-    <g transform="rotate({degrees(tee_ahead)})">
+    <g id="tee" transform="rotate({degrees(tee_ahead)})">
     <path d="M-1 {-planet_radius}V{top + 7.0}l-3-7h8l-3 7V{-planet_radius}z" fill="#f1dca0"/>
     <circle cy="{-tee_height}" r="{ball_radius}" fill="#fff"/>
     </g>
@@ -95,10 +98,11 @@ fn curl(gap: Int) -> List<Vec2<F64>> {
   })
 }
 
+// It's wider than she is, so that it shows even if she has stood up into the ball.
 fn burst(centre: Vec2<F64>) -> Text {
   polyline(List.filled_by(18, point => {
     angle = F64(point) * pi / 9.0
-    centre + vec2(angle.sin(), angle.cos()) * if point % 2 == 0 { 14.0 } else { 6.0 }
+    centre + vec2(angle.sin(), angle.cos()) * if point % 2 == 0 { 28.0 } else { 16.0 }
   }))
 }
 

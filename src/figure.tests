@@ -39,18 +39,29 @@ fn centre(circle: Shape) -> Vec2<F64> {
   (circle.outlines[0][0] + circle.outlines[0][circle.outlines[0].size / 2]) / 2.0
 }
 
-// The balls in the air are the only shapes that can be seen through.
-fn is_in_the_air(shape: Shape) -> Bool { shape.style.has("opacity") }
+fn with_id(shapes: [Shape], id: Str) -> List<Shape> { shapes.filter(shape => shape.ids.has(id)) }
 
-test "each ball is drawn where it had got to when the clock stopped" (seed: u64) {
-  for source in [samples.finished(seed), samples.frozen(seed)] {
-    (played, drawn) = (samples.played(source), view_of(source).filter(is_in_the_air))
-    expect drawn.size == played.balls.size
-    for index, ball in played.balls {
-      place = ball.swing.shot.position(played.clock - ball.struck_at)
-      expect (centre(drawn[index]) - place).length() < 0.01 and drawn[index].get("r") == "3.5"
-    }
+test "in a frozen round, each ball is drawn solid, where it had got to when the clock stopped" (
+  seed: u64,
+) {
+  (played, shapes) = (samples.played(samples.frozen(seed)), view_of(samples.frozen(seed)))
+  drawn = with_id(shapes, "orbiting")
+  expect drawn.size == played.balls.size
+  for index, ball in played.balls {
+    place = ball.swing.shot.position(played.clock - ball.struck_at)
+    expect (centre(drawn[index]) - place).length() < 0.01 and drawn[index].get("r") == "3.5"
   }
+
+  expect drawn.all(shape => shape.get("fill") == "#fff")
+  expect shapes.all(shape => shape.style.keys().all(name => not name.contains("opacity")))
+
+  // The only others are the one on the tee, and the one that hit her, again in front of her.
+  expect shapes.count(shape => shape.get("r") == "3.5") == drawn.size + 2
+}
+
+test "in a finished round, the only ball is the one that she's putting" (seed: u64) {
+  drawn = view_of(samples.finished(seed)).filter(shape => shape.get("r") == "3.5")
+  expect drawn.size == 1 and centre(drawn[0]).length() < 42.0
 }
 
 // From the closest that there can be without a hit, to the far side of the planet.
@@ -75,11 +86,14 @@ test "a frozen round has the curl from the swings that she finished" {
   expect view_of(curl_in.0).any(shape => shape.ids.has("curl")) == curl_in.1
 }
 
+// How far a shape's outline spreads beyond it.
+fn ink(shape: Shape) -> F64 {
+  (shape.get("stroke-width").to_float() else panic("the scene sets a width")) / 2.0
+}
+
 test "at the last putt, she and everything on the planet are below every orbit" {
   for shape in view_of(each("swing", shaved_after(shaves[0]), shaved_after(shaves[3]))) {
-    if is_in_the_air(shape) { continue }
-    ink = (shape.get("stroke-width").to_float() else panic("the scene sets a width")) / 2.0
-    for point in shape.outlines.join([]) { expect point.length() + ink < 120.0 - 3.5 }
+    for point in shape.outlines.join([]) { expect point.length() + ink(shape) < 120.0 - 3.5 }
   }
 }
 
@@ -126,10 +140,56 @@ test "wherever she's hit, the ball is drawn against her, and her own is still on
   (played, shapes) = (samples.played(samples.frozen(seed)), view_of(samples.frozen(seed)))
   hit = played.hit else panic("the sample is frozen")
   culprit = shapes.first_where(shape => shape.ids.has("culprit")) else panic("a ball is marked")
-  expect (centre(culprit) - centre(shapes[hit.ball])).length() < 0.01
+  expect (centre(culprit) - centre(with_id(shapes, "orbiting")[hit.ball])).length() < 0.01
   expect space_to(head_and_shirt(shapes), centre(culprit)) < slack_at_her_neck
   expect shapes.any(
     shape => shape.get("r") == "3.5"
       and (centre(shape) - hit.during.shot.position(0)).length() < 0.01
   )
+}
+
+test "wherever she's hit, the burst is behind everything, and the ball is in front" (seed: u64) {
+  shapes = view_of(samples.frozen(seed))
+  expect with_id(shapes, "burst").size == 1 and shapes[0].ids.has("burst")
+  expect shapes[shapes.size - 1].ids.has("culprit")
+  expect shapes[0].covers(centre(shapes[shapes.size - 1]))
+}
+
+test "the burst shows, even if the ball is over her face" {
+  drawing = viewer.view(scene_of("""
+    hook it 120, give it 480
+    10 times: swing, wait 51, give it 30 less, aim right 7, that's it
+    """))
+  (star, culprit) = (with_id(drawing.shapes, "burst")[0], with_id(drawing.shapes, "culprit")[0])
+  expect head_and_shirt(drawing.shapes)[0].covers(centre(culprit))
+
+  // These are just inside each of its corners.
+  places = star.outlines[0].map(corner => corner.mix(centre(culprit), 0.1))
+  expect places.count(place => drawing.colour_at(place) == "#ffd83d") >= places.size / 2
+}
+
+// The least and the most that these shapes are clockwise of `up`, in degrees from -90 to 270.
+fn spread(shapes: [Shape], up: Bearing) -> (F64, F64) {
+  angles = shapes.flat_map(shape => shape.outlines.join([])).map(point => {
+    angle = point.x.atan2(-point.y) * 180.0 / pi - degrees(up) + 90.0
+    angle - 360.0 * (angle / 360.0).floor() - 90.0
+  })
+
+  (angles.min() else panic("they're drawn"), angles.max() else panic("they're drawn"))
+}
+
+test "wherever she's hit, the flag and the caddie are clear of her, the tee and the orbits" (
+  seed: u64,
+) {
+  (played, shapes) = (samples.played(samples.frozen(seed)), view_of(samples.frozen(seed)))
+  hit = played.hit else panic("the sample is frozen")
+  up = golfer.stance(hit.during.shot)
+  (_, hers_end) = spread(with_id(shapes, "standing") + with_id(shapes, "tee"), up)
+  for other in [with_id(shapes, "flag"), with_id(shapes, "caddie")] {
+    (start, end) = spread(other, up)
+    expect hers_end + 20.0 < start and end < 250.0
+    for shape in other {
+      for point in shape.outlines.join([]) { expect point.length() + ink(shape) < 120.0 - 3.5 }
+    }
+  }
 }

@@ -85,7 +85,8 @@ fn expect_same_lines(drawn: [List<Place>], wanted: [List<Point>]) {
 
 // What a viewer sees is compared with what the cuts enclose, and not with the holes that we found.
 fn expect_shows_the_stack(source: Str, seed: u64) {
-  (drawing, layers) = (viewer.view(drawn(source)), stack.layers(samples.played(source)))
+  played = samples.played(source)
+  (drawing, layers) = (viewer.view(drawn(source)), stack.layers(played))
   colours = script.parse(source).papers
   var cuts = List<Cut>(), scores = List<(viewer.Shape, Int)>()
   for depth, layer in layers {
@@ -106,7 +107,9 @@ fn expect_shows_the_stack(source: Str, seed: u64) {
     place = vec2(angle.cos(), angle.sin()) * (190.0 + rng.float() * 309.0)
     if model.is_on_a_cut(place * 100.0) { continue }
     missing = model.depth_at(place * 100.0)
-    expect drawing.colour_at(place) == colours[missing].hex()
+    is_under_a_ball = played.hit is not none
+      and drawing.shapes.any(shape => shape.ids.has("orbiting") and shape.covers(place))
+    expect drawing.colour_at(place) == if is_under_a_ball { "#fff" } else { colours[missing].hex() }
 
     // A score falls out with the paper that it's on.
     for (line, depth) in scores {

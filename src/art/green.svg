@@ -1,10 +1,9 @@
-<circle cx="26.5" cy="-32" r="3.5" fill="#fff"/>
-<g transform="rotate(72)">
+<g id="flag" transform="rotate(72)">
 <path d="M-4.5-37.8v6q4.5 3 9 0v-6z" fill="#2b2233"/>
 <path d="M-.8-32v-60h1.6v60z" fill="#fff"/>
 <path d="M.8-92q10 4 21 7-11 3-21 8z" fill="#ffd83d"/>
 </g>
-<g transform="rotate(208)">
+<g id="caddie" transform="rotate(208)">
 <g fill="none">
 <path d="M14-66l-1-13M17-66l2-16" stroke-width="1.2"/>
 <path d="M-5-53l-1 12M1-53l1 12" stroke-width="5"/>
