@@ -21,6 +21,7 @@ can't be read or has a mistake, and 3 if the picture can't be written.
 | moth.round | Wings from straight shots, on papers of its own |
 | sunflower.round | Petals at the golden angle |
 | rose-window.round | Two hundred hooks |
+| seven-lights.round | A seven-fold window, with every angle left to the caddie |
 
 ## The caddie's murmur
 
@@ -39,14 +40,17 @@ can't be read or has a mistake, and 3 if the picture can't be written.
 | Say | And she will |
 |-|-|
 | `aim at 90`, `aim left 30`, `aim right 22.5` | point the first petal that way, in degrees clockwise from the top |
+| `aim between the petals` | aim half a petal clockwise of the last swing or ring |
 | `take the driver`, `take the 7 iron`, `take the wedge` | cut 1 sheet with the driver, 2 to 9 with those irons, and 10 with the wedge |
 | `club down`, `club up` | cut one sheet more, or one fewer |
 | `hook it 120`, `slice it 60`, `keep it straight` | bend the flight by whole degrees: a hook up to 179, and a slice up to 180 |
+| `hook it 77 for 7 petals`, `slice it for 5 petals` | take the nearest bend that makes exactly that many petals |
 | `give it 300` | send the ball that many millimetres from the centre, from 130 to 480 |
 | `hook it 5 more`, `give it 20 less` | change a bend or a length from what it was |
 | `swing` | stand up for one second, hit the ball, and duck |
+| `swing a ring of 12` | play this shot until its pattern repeats 12 times around her, waiting for a gap each time |
 | `wait 12.5 seconds` | stay down that long |
-| `wait for a gap` | stay down for the fewest whole seconds that make this shot safe, so say it last |
+| `wait for a gap` | stay down for the fewest whole seconds that make this shot safe, so say it last. It only tries waits of under six hours |
 | `12 times:` … `that's it`, or `swing 3 times` | repeat a block, or one phrase |
 | `remember the petal:` … `that's it` | learn a routine, which may play earlier ones |
 | `play the petal` | play it, and keep whatever settings it leaves |
@@ -63,6 +67,29 @@ double quotes work wherever straight ones do: `“` closes at the next `”` on 
 either kind, the other is plain text. Outside quotes, a no-break space is a space. A long dash isn't
 understood, since it could mean a pause or an aside.
 
+## Petals and rings
+
+    Hook it for 7 petals, give it 470, and swing a ring of 21.
+    Aim between the petals, club down, give it 350, and swing a ring of 21.
+
+**Petals.** Of all the bends in her range that close a figure in exactly 7 petals,
+`hook it 77 for 7 petals` takes the nearest to a hook of 77. That's 77 1/7, and it isn't rounded. Of
+two as near, she takes the more hooked, even for a slice. With no amount, the amount is 90, and
+`petal` is as good as `petals`. The count stays for later shots. `more` and `less` change the amount
+that was said, and keep the count. A plain `hook it 60`, `slice it 60` or `keep it straight` drops it.
+
+**Rings.** `swing a ring of 12` plays the fewest copies of the shot that make its pattern repeat 12
+times around her, which is 3 if it has four petals, and 12 if it has five. The first goes at her aim,
+and each of the rest a twelfth of a circle further clockwise. Afterwards her aim is as it was. Each
+shot is a `wait for a gap` and a `swing` on the ring's line, so nothing hits her during a ring.
+
+**Between.** `aim between the petals` takes the aim of the last swing or ring, and adds 180 degrees
+divided by all the petals that it makes. After a ring with 12 in all, it adds 15. Saying it twice is
+the same as once, and before any swing it's a mistake.
+
+A count, of petals or for a ring, is a whole number from 1 to 360. Each aim goes to the nearest
+hundredth of a degree, with halves clockwise, and a ring's are each measured from its first.
+
 ## The course
 
 **Gravity** pulls like elastic, harder the further out a ball goes, so nothing escapes. Spin pushes
@@ -75,7 +102,8 @@ that many more, so the bend decides how many petals there are before the figure 
 |-|-|-|-|-|-|-|-|-|-|
 | Petals | 2 | 3 | 4 | 5 | 6 | 8 | 12 | 3 | 1 |
 
-Any bend works. An odd one such as 91 takes 360 petals to close, and adds 400 KB to the picture.
+Any bend works. An odd one such as 91 takes 360 petals to close, and adds 400 KB to the picture. For
+any other count, such as 7, ask for it by number.
 
 **The paper** is a metre square and 11 sheets deep. Whatever a sheet's cuts part from its edge drops
 out of it, whether one ball enclosed it or several did. A ball also scores the first sheet that it
@@ -84,7 +112,7 @@ doesn't cut, which leaves the fine tracery. Where shapes overlap, the deeper clu
 **The golfer** is below every orbit while she crouches. A swing puts her on her feet, in their way.
 If a ball touches her, everything stops, and the scorecard names the line that launched it.
 Otherwise she lines up the last putt until every figure has closed. The closer her closest shave, the
-longer the curl that's snipped from her visor.
+longer the curl that's snipped from her visor. Only a frozen picture shows the orbiting balls.
 
 ## Timing a swing by hand
 
@@ -92,7 +120,8 @@ longer the curl that's snipped from her visor.
   whose radius is 38 mm, and reaches 157 mm from the centre. A ball is 7 mm across, so it touches her
   when its middle is within 16.5 mm of a line up the post, which ends 144 mm from the centre.
 - **The tee** holds the middle of the ball 120 mm from the centre, which is 82 mm above the ground.
-  It's 90 degrees anticlockwise of the aim, less half the hook, or plus half the slice.
+  It's 90 degrees anticlockwise of the aim, less half the hook, or plus half the slice, to the
+  nearest hundredth of a degree, with halves clockwise.
 - **She stands** 24 degrees anticlockwise of the tee, and hits the ball clockwise, away from her. So
   for `aim at 0, hook it 120`, the tee is at 330 and she's at 306.
 
@@ -109,7 +138,8 @@ A round may have **1,000 misses**, and their figures may come to **10,000 petals
 that would pass either limit is a mistake, even if she'd have been hit in it.
 
 Repeats may go round, and routines be played, **1,000,000 times** between them, so
-`play the petal 6 times` counts 12. The turn or play that would pass that is a mistake.
+`play the petal 6 times` counts 12. The turn or play that would pass that is a mistake. A ring isn't
+a repeat, but each of its shots is a miss.
 
 Exactly the limit is allowed. The mistake names its line, and there's no picture. Only what she gets
 to counts, so an earlier hit still freezes the picture. That means that a round is played up to its

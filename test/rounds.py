@@ -18,6 +18,7 @@ EXPECTED = {
     "moth": (0, 28),
     "pinwheel": (0, 10),
     "rose-window": (0, 200),
+    "seven-lights": (0, 43),
     "snowflake": (0, 23),
     "sunflower": (0, 65),
 }
