@@ -41,24 +41,60 @@ type Caddie {
 }
   claim is_within_limits(@round) and 0 <= @turns <= max_turns
 
-// The cue of each swing that `steps` call for, in order, with repeats and routines written out.
-// `via` is innermost first, as in a cue.
-spec fn called_for(plan: Script, steps: [Step], via: [Int], nesting: Int) -> [Cue] {
-  decreases (script.max_nesting + 1 - nesting, steps.size)
+// A swing that's called for: where it was said, and how many petals its shot has.
+spec data Call { cue: Cue, petals: Int }
 
-  step = steps.last() else return []
-  if nesting > script.max_nesting or via.size > script.max_nesting { return [] }
-  called_for(plan, steps[..steps.size - 1], via, nesting) + match step.action {
-    :swing => [Cue { line: step.line, via }]
-    :repeat(times, repeated) => times_over(called_for(plan, repeated, via, nesting + 1), times)
+// The swings that have been called for so far, in order, and the bend and the count that stand.
+spec data Said { calls: List<Call> = [], bend: Int = 0, count: Count? = none }
+
+// What has been said after `steps` too, with repeats, routines and rings written out. `via` is
+// innermost first, as in a cue.
+spec fn said_after(start: Said, plan: Script, steps: [Step], via: [Int], nesting: Int) -> Said {
+  claim start.calls.is_prefix_of(result.calls)
+  decreases (script.max_nesting + 1 - nesting, 0, steps.size)
+
+  step = steps.last() else return start
+  if nesting > script.max_nesting or via.size > script.max_nesting { return start }
+  said = said_after(start, plan, steps[..steps.size - 1], via, nesting)
+  call = Call { cue: Cue { line: step.line, via }, petals: petals_said(said) }
+  match step.action {
+    :bend(:exactly(bend)) => Said { ..said, bend, count: none }
+    :bend(:changed_by(change)) => Said { ..said, bend: said.bend + change }
+    :bend_for(:exactly(bend), count) => Said { ..said, bend, count }
+    :bend_for(:changed_by(change), count) => Said { ..said, bend: said.bend + change, count }
+    :swing => Said { ..said, calls: said.calls + [call] }
+    :swing_ring(folds) => Said {
+      ..said,
+      calls: said.calls + copies(call, folds / petals_said(said).gcd(folds)),
+    }
+    :repeat(times, repeated) => times_over(said, times, plan, repeated, via, nesting + 1)
     :play(routine) =>
-      called_for(plan, plan.routines.get(routine) else [], [step.line] + via, nesting + 1)
-    else => []
+      said_after(said, plan, plan.routines.get(routine) else [], [step.line] + via, nesting + 1)
+    else => said
   }
 }
 
-spec fn times_over(cues: [Cue], times: Int) -> [Cue] {
-  if times <= 0 { [] } else { times_over(cues, times - 1) + cues }
+spec fn times_over(
+  start: Said,
+  times: Int,
+  plan: Script,
+  steps: [Step],
+  via: [Int],
+  nesting: Int,
+) -> Said {
+  claim start.calls.is_prefix_of(result.calls)
+  decreases (script.max_nesting + 1 - nesting, times, 0)
+
+  if times <= 0 or nesting > script.max_nesting { return start }
+  said_after(times_over(start, times - 1, plan, steps, via, nesting), plan, steps, via, nesting)
+}
+
+spec fn copies(call: Call, count: Int) -> [Call] {
+  if count <= 0 { [] } else { copies(call, count - 1) + [call] }
+}
+
+spec fn petals_said(said: Said) -> Count {
+  said.count else (360 / (180 + said.bend).floor_mod(360).gcd(360))
 }
 
 // How many times `steps` call for a repeat to go round, or a routine to be played.
@@ -74,16 +110,31 @@ spec fn turns_in(plan: Script, steps: [Step], nesting: Int) -> Int {
   }
 }
 
-// The cue of each swing that she has begun, including one that a hit cut short.
-spec fn begun(played: Round) -> [Cue] {
-  finished = played.balls.map(ball => ball.swing.cue)
-  if played.hit is some(hit) { finished + [hit.during.cue] } else { finished }
+spec fn call_of(swing: Swing) -> Call { Call { cue: swing.cue, petals: swing.shot.petals() } }
+
+// Each swing that she has begun, including one that a hit cut short.
+spec fn begun(played: Round) -> [Call] {
+  finished = played.balls.map(ball => call_of(ball.swing))
+  if played.hit is some(hit) { finished + [call_of(hit.during)] } else { finished }
 }
 
 // Whether she has played all of these swings in order, or else all up to the one that she was hit
 // in.
-spec fn has_followed(played: Round, cues: [Cue]) -> Bool {
-  if played.hit is none { begun(played) == cues } else { begun(played).is_prefix_of(cues) }
+spec fn has_followed(played: Round, calls: [Call]) -> Bool {
+  if played.hit is none { begun(played) == calls } else { begun(played).is_prefix_of(calls) }
+}
+
+spec fn Caddie.heard(self) -> Said {
+  Said { calls: begun(@round), bend: @bend.value, count: @petals }
+}
+
+spec fn Caddie.next_call(self, line: Int) -> Call {
+  Call { cue: Cue { line, via: @via.reversed() }, petals: petals_said(@heard()) }
+}
+
+// Whether she has followed the calls, and unless she's been hit, has the same bend and count.
+spec fn Caddie.is_up_to(self, said: Said) -> Bool {
+  if @round.hit is none { @heard() == said } else { has_followed(@round, said.calls) }
 }
 
 // Whether the round is no bigger than README.md allows, counting a swing that a hit cut short.
@@ -100,8 +151,11 @@ pub fn play(plan: Script) -> Round {
   claim if succeeds { is_within_limits(result) }
   claim if succeeds and result.hit is none { turns_in(plan, plan.steps, 0) <= 1_000_000 }
 
-  // Each ball carries the lines that launched it, and no swing is skipped or added.
-  claim if succeeds { has_followed(result, called_for(plan, plan.steps, [], 0)) }
+  // Each ball carries the lines that launched it and has the petals that were asked for, and no
+  // swing is skipped or added.
+  claim if succeeds {
+    has_followed(result, said_after(Said {}, plan, plan.steps, [], 0).calls)
+  }
 
   // Unless she's hit, every figure has closed.
   claim if succeeds and result.hit is none {
@@ -121,24 +175,21 @@ fn Caddie.follow(edit self, plan: Script, steps: [Step], nesting: Int) {
 
   claim if succeeds {
     @via == old @via
-      and has_followed(
-        @round,
-        begun(old @round) + called_for(plan, steps, @via.reversed(), nesting),
-      )
+      and @is_up_to(said_after((old self).heard(), plan, steps, @via.reversed(), nesting))
   }
 
   claim if succeeds and @round.hit is none { @turns == old @turns + turns_in(plan, steps, nesting) }
 
   spec via = @via.reversed()
-  spec at_start = begun(@round)
+  spec at_start = @heard()
   for at, step in steps {
     invariant @via == old @via
-    invariant has_followed(@round, at_start + called_for(plan, steps[..at], via, nesting))
+    invariant @is_up_to(said_after(at_start, plan, steps[..at], via, nesting))
     invariant if @round.hit is none { @turns == old @turns + turns_in(plan, steps[..at], nesting) }
 
-    proof calls_for_more(plan, steps, at, via, nesting)
-    proof calls_for_more(plan, steps, at + 1, via, nesting)
-    spec so_far = at_start + called_for(plan, steps[..at], via, nesting)
+    proof calls_for_more(at_start, plan, steps, at, via, nesting)
+    proof calls_for_more(at_start, plan, steps, at + 1, via, nesting)
+    spec so_far = said_after(at_start, plan, steps[..at], via, nesting)
     spec turns_so_far = @turns
     prove steps[..at + 1][..at] == steps[..at]
     if @round.hit is not none { return }
@@ -169,15 +220,13 @@ fn Caddie.follow(edit self, plan: Script, steps: [Step], nesting: Int) {
       :wait(_) => fail Mistake { line, message: "that's longer than my watch can count" }
       :wait_for_gap => @wait_for_gap(line)
       :repeat(times, repeated) => for done in 0..times {
-        spec once = called_for(plan, repeated, via, nesting + 1)
-
         invariant @via == old @via and @round.hit is none
-        invariant begun(@round) == so_far + times_over(once, done)
+        invariant @heard() == times_over(so_far, done, plan, repeated, via, nesting + 1)
         invariant @turns == turns_so_far + done * (1 + turns_in(plan, repeated, nesting + 1))
 
         @count_turn(line)
         @follow(plan, repeated, nesting + 1)
-        proof repeats_go_on(once, done + 1, times)
+        proof repeats_go_on(so_far, done + 1, times, plan, repeated, via, nesting + 1)
         if @round.hit is not none { return }
       }
       :play(routine) => {
@@ -191,6 +240,8 @@ fn Caddie.follow(edit self, plan: Script, steps: [Step], nesting: Int) {
 }
 
 fn Caddie.shot(self) -> Shot {
+  claim if succeeds { result.petals() == petals_said(@heard()) }
+
   degrees = Degrees.of(@bend.value) else fail @bend.mistake(
     if @bend.value < 0 { "she can hook it 179 at most" } else { "she can slice it 180 at most" }
   )
@@ -202,6 +253,8 @@ fn Caddie.shot(self) -> Shot {
 
 fn Caddie.swing(edit self, line: Int) {
   proved require @round.hit is none
+
+  claim if succeeds { begun(@round) == begun(old @round) + [@next_call(line)] }
 
   depth = Depth.of(@depth.value)
     else fail @depth.mistake("the bag only runs from the driver down to the wedge")
@@ -216,10 +269,19 @@ fn Caddie.swing_ring(edit self, folds: Count, line: Int) {
 
   // No ball ever hits her during a ring.
   claim @round.hit is none
+  claim @via == old @via and @turns == old @turns and @bend == old @bend and @petals == old @petals
+  claim if succeeds {
+    @aim == old @aim
+      and begun(@round)
+        == begun(old @round) + copies(@next_call(line), folds / petals_said(@heard()).gcd(folds))
+  }
 
   first = @shot()
   aims = ring.aims(first.aim, folds, first.petals())
-  for aim in aims {
+  for done, aim in aims {
+    invariant @round.hit is none
+    invariant begun(@round) == begun(old @round) + copies(@next_call(line), done)
+
     @aim = aim
     @wait_for_gap(line)
     @swing(line)
@@ -279,20 +341,36 @@ fn Caddie.count_turn(edit self, line: Int) {
 
 // A hit can end a round part way through its steps, or a repeat. These two say that the swings up
 // to there are the start of all that were called for.
-proof fn calls_for_more(plan: Script, steps: [Step], done: Int, via: [Int], nesting: Int) {
+proof fn calls_for_more(
+  start: Said,
+  plan: Script,
+  steps: [Step],
+  done: Int,
+  via: [Int],
+  nesting: Int,
+) {
   require 0 <= done <= steps.size
 
-  claim called_for(plan, steps[..done], via, nesting)
-    .is_prefix_of(called_for(plan, steps, via, nesting))
+  claim said_after(start, plan, steps[..done], via, nesting).calls
+    .is_prefix_of(said_after(start, plan, steps, via, nesting).calls)
   decreases steps.size
 
   if done < steps.size {
-    calls_for_more(plan, steps[..steps.size - 1], done, via, nesting)
+    calls_for_more(start, plan, steps[..steps.size - 1], done, via, nesting)
   }
 }
 
-proof fn repeats_go_on(cues: [Cue], done: Int, times: Int) {
+proof fn repeats_go_on(
+  start: Said,
+  done: Int,
+  times: Int,
+  plan: Script,
+  steps: [Step],
+  via: [Int],
+  nesting: Int,
+) {
   require done <= times
 
-  claim times_over(cues, done).is_prefix_of(times_over(cues, times))
+  claim times_over(start, done, plan, steps, via, nesting).calls
+    .is_prefix_of(times_over(start, times, plan, steps, via, nesting).calls)
 }

@@ -47,21 +47,27 @@ spec fn distance(laps: Int, petals: Int, degrees: Int) -> Int {
   (360 * laps - (180 + degrees) * petals).abs()
 }
 
+// Whether no bend with fewer laps than `end` closes in exactly `petals`, and is nearer than `best`,
+// or as near and more hooked.
+spec fn is_nearest(best: Int, end: Int, petals: Count, degrees: Int) -> Bool {
+  every laps in 1..min(end, petals + 1) {
+    if laps.gcd(petals) == 1 {
+      distance(best, petals, degrees) <= distance(laps, petals, degrees)
+        and (best <= laps or distance(best, petals, degrees) < distance(laps, petals, degrees))
+    }
+  }
+}
+
 // Of the bends that close a figure in exactly `petals`, the nearest to `degrees`. Of two as near,
 // it's the more hooked.
 pub fn Bend.nearest(degrees: Degrees, petals: Count) -> Bend {
-  claim result.petals == petals
-  claim every laps in 1..=petals {
-    if laps.gcd(petals) == 1 and laps != result.laps {
-      distance(result.laps, petals, degrees) < distance(laps, petals, degrees)
-        or (distance(result.laps, petals, degrees) == distance(laps, petals, degrees)
-          and result.laps < laps)
-    }
-  }
+  claim result.petals == petals and is_nearest(result.laps, petals + 1, petals, degrees)
 
   wanted = (180 + degrees) * petals
   var best: Count = 1
   for laps in 2..petals {
+    invariant best < laps and is_nearest(best, laps, petals, degrees)
+
     if (360 * laps - wanted).abs() < (360 * best - wanted).abs() and laps.gcd(petals) == 1 {
       best = laps
     }
@@ -123,4 +129,32 @@ pub proof fn retraces(shot: Shot, age: Ticks, passes: Int, up: Bearing) {
   // The extra passes add up to whole laps, so the last skim was at the same bearing.
   prove later / pass_ticks * shot.bend.laps % shot.petals()
     == age / pass_ticks * shot.bend.laps % shot.petals()
+}
+
+// A figure doesn't close any sooner: until then, no pass ends on a whole lap.
+pub proof fn closes_no_sooner(bend: Bend, passes: Int) {
+  require 0 < passes < bend.petals
+
+  claim passes * bend.laps % bend.petals != 0
+
+  if passes * bend.laps % bend.petals == 0 { fewest_steps(passes, bend.laps, bend.petals) }
+}
+
+// Going `stride` places at a time round a circle of `places`, it takes at least this many steps to
+// get back.
+pub proof fn fewest_steps(steps: Int, stride: Count, places: Count) {
+  require steps > 0, steps * stride % places == 0
+
+  claim steps * stride.gcd(places) >= places
+  decreases steps
+
+  if places % steps != 0 {
+    prove places % steps * stride == places * (stride - places / steps * (steps * stride / places))
+    fewest_steps(places % steps, stride, places)
+  } else {
+    spec common = places / steps
+    prove stride == steps * stride / places * common
+    prove stride % common == 0 and places % common == 0
+    prove stride.gcd(places) % common == 0
+  }
 }

@@ -4,8 +4,13 @@ import ./flight { Bearing, Count, turned }
 // The aim of each shot in a ring of `folds`. They're each measured from the first, so that their
 // rounding doesn't add up.
 pub fn aims(first: Bearing, folds: Count, petals: Count) -> List<Bearing> {
-  // One more copy would retrace the first.
-  shots = folds / folds.gcd(petals)
+  // The copy after the last would fall on the first one's petals, and no sooner one does.
+  claim result.size > 0 and result.size * petals % folds == 0
+  claim every fewer in 1..result.size { fewer * petals % folds != 0 } by {
+    if fewer * petals % folds == 0 { flight.fewest_steps(fewer, petals, folds) }
+  }
+
+  shots = folds / petals.gcd(folds)
   List.filled_by(shots, at => turned(first, at, folds))
 }
 

@@ -242,7 +242,8 @@ pub fn Round.wait_for_gap(edit self, shot: Shot) -> Gap {
 
   repeat = @seconds_to_repeat()
   for seconds in 0..(repeat else patience) {
-    // Every shorter wait has been tried.
+    // Every shorter wait has been tried, and the clock could count to the end of its swing.
+    invariant @clock + seconds * ticks_per_second <= Int.max_value()
     invariant has_no_gap(@balls, shot, @clock, seconds)
 
     start = @clock + seconds * ticks_per_second
