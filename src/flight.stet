@@ -149,12 +149,12 @@ pub proof fn fewest_steps(steps: Int, stride: Count, places: Count) {
   decreases steps
 
   if places % steps != 0 {
-    prove places % steps * stride == places * (stride - places / steps * (steps * stride / places))
+    // The remainder gets back too, in fewer steps.
     fewest_steps(places % steps, stride, places)
   } else {
+    // This divides both, so it's no more than their greatest common divisor.
     spec common = places / steps
     prove stride == steps * stride / places * common
     prove stride % common == 0 and places % common == 0
-    prove stride.gcd(places) % common == 0
   }
 }

@@ -242,9 +242,9 @@ pub fn Round.wait_for_gap(edit self, shot: Shot) -> Gap {
 
   repeat = @seconds_to_repeat()
   for seconds in 0..(repeat else patience) {
-    // Every shorter wait has been tried, and the clock could count to the end of its swing.
-    invariant @clock + seconds * ticks_per_second <= Int.max_value()
+    // Every shorter wait has been tried.
     invariant has_no_gap(@balls, shot, @clock, seconds)
+    invariant @clock + seconds * ticks_per_second <= Int.max_value()
 
     start = @clock + seconds * ticks_per_second
     if nearest_approach(@balls, shot, start) is not some(near) or near.gap > 0 {
