@@ -50,11 +50,11 @@
 - Each shot of a ring waits for its gap first, so a full sky is reported before a bad club or a limit.
 - `aim between the petals` goes by the shot that was played, whatever has been said since. It's only
   a mistake if she gets to it before any swing.
-- Each aim and tee goes to the nearest hundredth of a degree, with halves clockwise. The flight from
-  that tee isn't rounded.
-- A finished picture has no orbiting balls. A frozen one has them solid, with the burst behind her
-  and the ball that hit her in front. The caddie and the flag go round the planet with her, clear of
-  her and the tee, and the ball for the last putt isn't there.
+- A flight starts from its rounded tee, and isn't rounded after that. So its first petal may point up
+  to 0.005 degrees from the aim.
+- In a frozen picture the balls are solid, the burst is behind her, and the ball that hit her is in
+  front. The caddie and the flag go round the planet with her, clear of her and the tee, and the ball
+  for the last putt isn't there.
 - A club, a bend or a length that's out of range is a mistake only when a shot needs it, so a loop
   may end one step too far. The mistake names the line that last changed it. That comes
   before the limits on misses and petals, if a swing breaks both.

@@ -81,7 +81,8 @@ that was said, and keep the count. A plain `hook it 60`, `slice it 60` or `keep 
 **Rings.** `swing a ring of 12` plays the fewest copies of the shot that make its pattern repeat 12
 times around her, which is 3 if it has four petals, and 12 if it has five. The first goes at her aim,
 and each of the rest a twelfth of a circle further clockwise. Afterwards her aim is as it was. Each
-shot is a `wait for a gap` and a `swing` on the ring's line, so nothing hits her during a ring.
+shot is a `wait for a gap` and a `swing` on the ring's line, so nothing hits her during a ring. A very
+dense one, such as a ring of 360 with one petal, can fill the sky before it's done, which is a mistake.
 
 **Between.** `aim between the petals` takes the aim of the last swing or ring, and adds 180 degrees
 divided by all the petals that it makes. After a ring with 12 in all, it adds 15. Saying it twice is
@@ -144,7 +145,8 @@ a repeat, but each of its shots is a miss.
 Exactly the limit is allowed. The mistake names its line, and there's no picture. Only what she gets
 to counts, so an earlier hit still freezes the picture. That means that a round is played up to its
 limit before it's refused. A thousand misses take a few seconds, but a million turns of
-`wait for a gap` take about four seconds for each ball in the air.
+`wait for a gap` take about four seconds for each ball in the air, and a few more if the shot is asked
+for hundreds of petals.
 
 ## What's proved, and what's tested
 
@@ -156,13 +158,21 @@ These are proved, with the space between her and each ball taken every hundredth
 - The closest shave really happened, no ball came closer in any swing that she finished, and of equal
   shaves it's the first, by swing, then by moment, then by ball.
 - Unless a round is refused, each of its swings is played, in order, up to any hit. Each ball carries
-  the line of its `swing`, and those of the routines around it.
+  the line of its `swing` or ring, and those of the routines around it.
+- A shot has the count of petals that was asked for, until a plain bend drops it. After that many
+  passes it retraces its flight exactly, and no sooner pass comes to a whole number of laps.
+- The bend for an amount and a count is the nearest that there is, and the more hooked of two as
+  near. That she then plays that very bend is only tested.
+- A ring has the fewest shots whose petals come to a multiple of its count. No ball hits her during
+  it, and it leaves her aim as it was. Where its shots are aimed is only tested.
 - A round that isn't refused has at most 1,000 swings and 10,000 petals, counting a swing that she's
   hit in. One that reaches the last putt has at most 1,000,000 turns and plays. For a frozen round,
   counting those is only tested.
 - The scorecard gives the line of the ball that hit her, or else of the one that came closest.
 - If `wait for a gap` finds a gap, that shot is safe to play at once, and no earlier whole second
-  was. If it gives up, no later one would be. A wait only moves the clock, and never back.
+  was. It waits under six hours, and only gives up if no such whole second would do. If it finds that
+  no gap will ever come, no later one would do either. The wording of those two mistakes is only
+  tested. A wait only moves the clock, and never back.
 - Unless she's hit, every ball has flown long enough to close its figure by the last putt.
 - Each ball has one cut, which passes through the ball's place at every half second. It ends where
   the ball was when the clock stopped, or where its figure closed.
@@ -174,19 +184,24 @@ rule out a crash: some ranges and overflows are only checked as the program runs
 tested:
 
 - **That she does as she's told.** Generated rounds are compared with a model, for the aim, club,
-  bend and length of each shot, and for the waits between them. Examples cover reading the words,
-  counting the lines, and which rounds are refused.
+  bend and length of each shot, including rings and aiming between petals, and for the waits between
+  them. Examples cover reading the words, counting the lines, and which rounds are refused.
+- **A ring's cuts** are the same to 0.1 mm when they're turned, and none retraces another, on
+  generated rings up to the limit on petals, and in the picture of a ring of 359.
 - **That a round within the limits is played,** and the line and message of one that isn't, on
   generated rounds and on each side of every limit.
 - **Flights** are compared with a step-by-step simulation of the forces, and stay between the tee and
-  their reach. The drawn cuts are within 0.12 mm of them.
+  their reach. For every count of petals, a ball is back on its tee after that many passes and no
+  sooner. The drawn cuts are within 0.12 mm of the flights.
 - **What drops out, and from how many sheets,** is compared with a flood fill, on generated cuts that
   overlap and meet, and with a search for loops, on generated rounds both finished and frozen.
 - **The SVG** is read back by a small viewer in the tests. It has every hole and cut, and the colour
   at a place is that of the first sheet that's left there.
-- **The figures.** Each ball is drawn where it is, and a closer shave has a longer curl. Standing,
+- **The figures.** A closer shave has a longer curl. In a frozen picture, each ball is drawn where it
+  is, the burst is behind her, and the caddie and the flag are clear of her and the tee. Standing,
   her head and shirt are within the shape that the balls have to miss, and a ball that hits her is
-  drawn within 4 mm of them. At the last putt, everything on the planet is below the orbits.
+  drawn within 4 mm of them. At the last putt, everything that's drawn over the paper is below the
+  orbits.
 - **The scorecard's** ball numbers, clubs, times and distances, and the routines' lines that it lists.
 - **The caption** fits under the picture, going by the widths of characters in two serif fonts.
 - **The round's file** isn't overwritten by `-o`, whether it's named, linked, redirected or piped.
