@@ -76,7 +76,8 @@ understood, since it could mean a pause or an aside.
 `hook it 77 for 7 petals` takes the nearest to a hook of 77. That's 77 1/7, and it isn't rounded. Of
 two as near, she takes the more hooked, even for a slice. With no amount, the amount is 90, and
 `petal` is as good as `petals`. The count stays for later shots. `more` and `less` change the amount
-that was said, and keep the count. A plain `hook it 60`, `slice it 60` or `keep it straight` drops it.
+that was said, and keep the count. A plain `hook it 60`, `slice it 60` or `keep it straight`
+drops it.
 
 **Rings.** `swing a ring of 12` plays the fewest copies of the shot that make its pattern repeat 12
 times around her, which is 3 if it has four petals, and 12 if it has five. The first goes at her aim,

@@ -222,7 +222,11 @@ fn Model.obey(edit self, order: Order, cue: Cue) {
       @is_refused = not (1 <= @depth <= 10 and @bend > -180 and @reach >= 130)
       if @is_refused { return }
       shot = Shot { aim: @aim.floor_mod(36_000), bend: @exact_bend(), reach: @reach }
-      if order is :swing_in_a_gap { expect @round.wait_for_gap(shot) is :found }
+
+      // Enough rings can fill the sky, or pass the limit on petals.
+      @is_refused = (order is :swing_in_a_gap and @round.wait_for_gap(shot) is not :found)
+        or @petals_since(0) + shot.petals() > 10_000
+      if @is_refused { return }
       @round.swing(Swing { shot, depth: @depth, cue })
       @last_played = (@aim, shot.petals())
     }
@@ -283,6 +287,25 @@ test "a round plays as its words do, written out one order at a time" (
   } else {
     expect played(said.join("\n")) == model.round
   }
+}
+
+test "the model refuses a ring that fills the sky or passes the limit, as the caddie does" {
+  (orders, why) = each<(List<Order>, Text)>(
+    (
+      [:give(130), :straight, :ring(1), :aim_left(1100), :slice(3), :ring(1), :aim_left(1100)],
+      "sky's full",
+    ),
+    ([:hook(1), :hook_more, :ring(13)], "10,000 petals"),
+  )
+  var model = Model {}, said = List<Text>()
+  for order in List.filled(100, orders).join([]) {
+    said.push(order.words())
+    model.obey(order, Cue { line: said.size })
+    if model.is_refused { break }
+  }
+
+  refusal = complaint(said.join("\n"))
+  expect model.is_refused and refusal.starts_with("{said.size}: ") and refusal.contains(why)
 }
 
 test "the caddie's gap is for the shot that she's about to play" {
