@@ -1,10 +1,5 @@
 # Notes
 
-## Open question
-- Of two bends that are as near, `hook it 0 for 7 petals` takes the more hooked, and `slice it`
-  "works likewise". We take the more hooked for a slice too, and not the more sliced, so that one
-  amount always gives one bend. Is that what was meant?
-
 ## Rules that must always hold
 1. Every cut follows a ball's true flight, for as long as that ball has flown and no further.
 2. Every miss stays in orbit: it never lands, never leaves the paper, and keeps going round her.
@@ -19,6 +14,8 @@
    within 0.1 mm, and none of its balls retraces another's figure.
 10. A shot that's asked for N petals closes its figure after exactly N, and no sooner.
 11. No ball ever hits her during a ring.
+12. Unless she's hit or the round says `putt out`, every figure has closed by the last putt.
+13. Putting out never changes which shots were played, when they were struck, or the closest shave.
 
 ## Other rules
 - Only a swing puts her at risk, and only a swing can be a close shave. Between swings she crouches
@@ -61,6 +58,9 @@
 - Nothing after a hit is played, but the whole round must still parse.
 - `call it`, `papers` and `remember` can't go inside a routine or a repeat. The last title and the
   last papers count.
+- `call it`, `papers` and `remember` are phrases, so they can't follow `putt out`. Soothing words can.
+  `putt out 1 times` is a repeat, and so a mistake. Of two `putt out`s, the first is the mistake.
+- A cut that encloses nothing is drawn as a slit.
 - A `”` that closes nothing is part of a word, like any other letter. The no-break space is U+00A0,
   and not the narrow one.
 - A routine's name can't end in "times". Capitals don't matter in it, in any alphabet, but accents do.
