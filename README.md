@@ -51,6 +51,7 @@ can't be read or has a mistake, and 3 if the picture can't be written.
 | `swing a ring of 12` | play this shot until its pattern repeats 12 times around her, waiting for a gap each time |
 | `wait 12.5 seconds` | stay down that long |
 | `wait for a gap` | stay down for the fewest whole seconds that make this shot safe, so say it last. It only tries waits of under six hours |
+| `putt out` | finish now, without waiting for the figures to close. It must be the round's last phrase |
 | `12 times:` … `that's it`, or `swing 3 times` | repeat a block, or one phrase |
 | `remember the petal:` … `that's it` | learn a routine, which may play earlier ones |
 | `play the petal` | play it, and keep whatever settings it leaves |
@@ -92,6 +93,24 @@ the same as once, and before any swing it's a mistake.
 A count, of petals or for a ring, is a whole number from 1 to 360. Each aim goes to the nearest
 hundredth of a degree, with halves clockwise, and a ring's are each measured from its first.
 
+## Putting out
+
+    Hook it 91, swing, wait 1200 seconds, and putt out.
+
+After twenty minutes, a hook of 91 has cut four scalloped fans. Left to herself, she'd line up the
+last putt for six hours, and by then it's a plain disc. `putt out` stops the clock where it is. It
+takes no time and puts her at no risk, so that scorecard says "1 miss in 20:01.00, and one putt to go."
+
+Each cut ends where its ball is when the clock stops, or where its figure closed, and what those cuts
+enclose drops out. A ball that's struck just as the clock stops counts as a miss and cuts nothing, so
+`wait` after the last swing. With no swing at all, the paper is blank.
+
+It's a finished picture like any other, with exit code 0. The shots, their times and the closest shave
+are as they would have been, and an earlier hit still freezes the picture.
+
+It must be the round's last phrase, outside any routine or repeat, though asides and blank lines may
+follow it. Anywhere else it's a mistake, even if she never gets to it.
+
 ## The course
 
 **Gravity** pulls like elastic, harder the further out a ball goes, so nothing escapes. Spin pushes
@@ -113,8 +132,9 @@ doesn't cut, which leaves the fine tracery. Where shapes overlap, the deeper clu
 
 **The golfer** is below every orbit while she crouches. A swing puts her on her feet, in their way.
 If a ball touches her, everything stops, and the scorecard names the line that launched it.
-Otherwise she lines up the last putt until every figure has closed. The closer her closest shave, the
-longer the curl that's snipped from her visor. Only a frozen picture shows the orbiting balls.
+Otherwise she lines up the last putt until every figure has closed, unless she's told to putt out. The
+closer her closest shave, the longer the curl that's snipped from her visor. Only a frozen picture
+shows the orbiting balls.
 
 ## Timing a swing by hand
 
@@ -137,7 +157,8 @@ round to her back, at 246, just as the second swing ends at 1:57.61. A hundredth
 ## Limits
 
 A round may have **1,000 misses**, and their figures may come to **10,000 petals** in all. A swing
-that would pass either limit is a mistake, even if she'd have been hit in it.
+that would pass either limit is a mistake, even if she'd have been hit in it. A figure counts whole,
+even if she putts out before it closes.
 
 Repeats may go round, and routines be played, **1,000,000 times** between them, so
 `play the petal 6 times` counts 12. The turn or play that would pass that is a mistake. A ring isn't
@@ -174,7 +195,8 @@ These are proved, with the space between her and each ball taken every hundredth
   was. It waits under six hours, and only gives up if no such whole second would do. If it finds that
   no gap will ever come, no later one would do either. The wording of those two mistakes is only
   tested. A wait only moves the clock, and never back.
-- Unless she's hit, every ball has flown long enough to close its figure by the last putt.
+- Unless she's hit or putts out, every ball has flown long enough to close its figure by the last
+  putt.
 - Each ball has one cut, which passes through the ball's place at every half second. It ends where
   the ball was when the clock stopped, or where its figure closed.
 

@@ -157,8 +157,8 @@ pub fn play(plan: Script) -> Round {
     has_followed(result, said_after(Said {}, plan, plan.steps, [], 0).calls)
   }
 
-  // Unless she's hit, every figure has closed.
-  claim if succeeds and result.hit is none {
+  // Unless she's hit or putts out, every figure has closed.
+  claim if succeeds and result.hit is none and not plan.putts_out {
     every ball in result.balls {
       result.clock - ball.struck_at >= ball.swing.shot.petals() * flight.pass_ticks
     }
@@ -166,7 +166,7 @@ pub fn play(plan: Script) -> Round {
 
   var caddie = Caddie {}
   caddie.follow(plan, plan.steps, 0)
-  caddie.round.finish()
+  if not plan.putts_out { caddie.round.finish() }
   caddie.round
 }
 

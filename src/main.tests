@@ -149,6 +149,58 @@ test "a ring is finished, blamed or refused as its swings would be" with scenari
   })
 }
 
+const closed_long_ago = """
+  swing, wait 300.25 seconds
+  Now just putt it out, nice and easy. -- and that's the round
+
+  -- The figure closed long ago.
+  """
+
+const two_fans = """
+  take the 3 iron, hook it 91, give it 470, swing
+  take the 6 iron, aim right 45, give it 330, wait for a gap, swing
+  wait 1200
+  putt out
+  """
+
+test "putting out finishes the round with the clock as it stands" with scenarios {
+  (source, score) = each(
+    ("Hook it 91, swing, wait 1200 seconds, and putt out.\n", "1 miss in 20:01.00"),
+    ("hook it 90, swing, putt out\n", "1 miss in 0:01.00"),
+    (closed_long_ago, "1 miss in 5:01.25"),
+    (two_fans, "2 misses in 20:02.00"),
+    ("wait 12.5, putt out\n", "0 misses in 0:12.50"),
+    ("putt out", "0 misses in 0:00.00"),
+  )
+  with_tool(() => {
+    run = run_command("", input: source)
+    expect run.exit_code == 0 and run.stderr.starts_with("{score}, and one putt to go.\n")
+  })
+}
+
+test "a hit before she putts out freezes the same picture" with scenarios {
+  with_tool(() => {
+    run = run_command("", input: "swing, wait 115.61, swing\nwait 10, putt out\n")
+    expect run.exit_code == 1 and run.stderr.contains("Frozen at 1:57.61")
+    expect run == run_command("", input: "swing, wait 115.61, swing\n")
+  })
+}
+
+test "a putt out that isn't last is refused, even after a hit" with scenarios {
+  source = each(
+    "swing\nputt out\nswing\n",
+    "remember the finish:\n  putt out\nThat's it.\nswing\n",
+    "swing, wait 115.61, swing\nputt out\nswing\n",
+  )
+  with_tool(() => {
+    expect run_command("", input: source) == CommandResult {
+      exit_code: 2,
+      stderr: "missing: line 2: \"putt out\" must be the round's last phrase, "
+        + "outside any routine or repeat\n",
+    }
+  })
+}
+
 // Its figures come to 27 × 360 + 2 × 120 + 40 petals.
 const ten_thousand_petals = """
   hook it 77

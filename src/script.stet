@@ -33,6 +33,7 @@ pub data Script {
   papers: Papers = Pack.cathedral.papers(),
   steps: List<Step> = [],
   routines: List<List<Step>> = [],
+  putts_out: Bool = false,  // whether she finishes without waiting for the figures to close
 }
 
 // How deep repeats and routines may nest. It's only there so that the stack can't overflow.
@@ -54,6 +55,7 @@ pub fn parse(source: Str) -> Script {
       ["call", ..] => parser.script.title = title(phrase)
       ["papers", ..] => parser.script.papers = chosen_papers(phrase)
       ["remember", ..] => parser.remember(phrase)
+      ["putt", "out"] if parser.next == phrases.size => parser.script.putts_out = true
       else => {
         step = parser.step(phrase, 0)
         parser.script.steps.push(step)
@@ -138,6 +140,9 @@ fn Parser.action(self, phrase: Phrase) -> Action {
     ["play", ..] => :play(@routine_number(phrase))
     ["call" | "papers" | "remember", ..] =>
       fail phrase.mistake("this can't go inside a routine or a repeat")
+    ["putt", "out"] => fail phrase.mistake(
+      "\"putt out\" must be the round's last phrase, outside any routine or repeat"
+    )
     ["that's"] => fail phrase.mistake("there's nothing for this \"that's it\" to end")
     else => fail phrase.mistake("I don't know what \"{phrase.words.join(" ")}\" means")
   }

@@ -69,6 +69,42 @@ test "a mistake names its line" {
   expect complaint("2 times\n".repeat(5000)) == "1001: {too_deep}"
 }
 
+test "only asides, blank lines and soothing words may follow a putt out" {
+  said = each("putt out", "Now just PUTT it out")
+  rest = each("", ".\n", ", nice and easy", " -- swing\n\n-- swing\n", "\r\nThere, there…")
+  expect parse("swing, and {said}{rest}") == Script { ..parse("swing"), putts_out: true }
+}
+
+test "a putt out anywhere else is a mistake on its own line, even if it's never played" {
+  source = each(
+    "swing\nputt out\nswing",
+    "swing\nputt out, and wait 1",
+    "swing\nputt out\nputt out",
+    "swing\nputt out\ncall it \"Lily\"",
+    "swing\nputt out\npapers frost",
+    "swing\nputt out\nremember x, that's it",
+    "swing\nputt out\nthat's it",
+    "swing\nputt out\nyell fore",
+    "swing\nputt out 1 times",
+    "0 times:\nputt out\nthat's it",
+    "1 times:\nputt out",
+    "remember the finish:\nputt out",
+    "remember the finish:\nputt out\nthat's it\nplay the finish",
+    "remember the finish:\nputt out\nthat's it\nputt out",
+  )
+  expect complaint(source)
+    == "2: \"putt out\" must be the round's last phrase, outside any routine or repeat"
+}
+
+test "a title, an aside or a routine's name doesn't putt out" {
+  source = each(
+    "call it \"putt out\"",
+    "swing -- putt out",
+    "remember the putt out: swing, that's it, play the putt out",
+  )
+  expect not parse(source).putts_out
+}
+
 test "a routine can't play itself" {
   expect complaint("remember x\nplay x\nthat's it") == "2: I don't know a routine called \"x\" yet"
 }
