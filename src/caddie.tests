@@ -281,12 +281,28 @@ test "a round plays as its words do, written out one order at a time" (
     model.obey(order, Cue { line: play_line + 2 + at })
   }
 
-  model.round.finish()
+  source = said.join("\n")
   if model.is_refused {
-    expect played(said.join("\n")) fails Mistake { .. }
+    expect played(source) fails Mistake { .. }
+    expect played("{source}\nputt out") fails Mistake { .. }
   } else {
-    expect played(said.join("\n")) == model.round
+    expect played("{source}\nputt out") == model.round
+    model.round.finish()
+    expect played(source) == model.round
   }
+}
+
+test "she can putt out just when standing up would get her hit" {
+  setup = "swing, wait 117"
+  expect played("{setup}, swing").hit is not none and played("{setup}, swing").clock == 11_800
+
+  early = played("{setup}, putt out")
+  expect early.hit is none and early.shave is none and early.clock == 11_800
+}
+
+test "the limit on petals counts whole figures, even if she putts out before they close" {
+  expect complaint("hook it 77\nswing a ring of 29\nputt out")
+    == "2: a round may have 10,000 petals, and this shot's bend makes 360 petals, which comes to 10,080"
 }
 
 test "the model refuses a ring that fills the sky or passes the limit, as the caddie does" {

@@ -64,6 +64,14 @@ test "in a finished round, the only ball is the one that she's putting" (seed: u
   expect drawn.size == 1 and centre(drawn[0]).length() < 42.0
 }
 
+test "when she putts out, she's crouched with her curl, just as if she'd waited" (seed: u64) {
+  source = samples.putted_out(seed)
+  drawing = scene_of(source)
+  expect drawing == scene_of(source.replace("putt out", ""))
+  expect drawing.contains("id=\"crouching\"") and drawing.contains("id=\"curl\"")
+  expect not drawing.contains("id=\"orbiting\"")
+}
+
 // From the closest that there can be without a hit, to the far side of the planet.
 const shaves = ["115.6", "115", "114", "100"]
 

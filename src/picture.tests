@@ -126,6 +126,12 @@ test "a frozen picture shows the first sheet that's left, and every cut" (seed: 
   expect_shows_the_stack(samples.frozen(seed), seed)
 }
 
+test "when she putts out, the picture shows the first sheet that's left, and every cut" (
+  seed: u64,
+) {
+  expect_shows_the_stack(samples.putted_out(seed), seed)
+}
+
 // The size of the title, and of each line of the scorecard.
 fn font_sizes(picture: Str) -> List<F64> {
   html.tokens(picture)

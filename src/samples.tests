@@ -34,6 +34,12 @@ pub fn finished(seed: u64) -> Text {
   safe_swings(edit rng, 30)
 }
 
+// She putts out within four minutes of the last swing, so most of its figures are still open.
+pub fn putted_out(seed: u64) -> Text {
+  var rng = random.new(seed)
+  "{safe_swings(edit rng, 1)}wait {60 * rng.below(4)}, putt out\n"
+}
+
 // On the last line, she stands where one of the balls is about to skim the planet.
 pub fn frozen(seed: u64) -> Text {
   var rng = random.new(seed)
@@ -55,5 +61,6 @@ pub fn frozen(seed: u64) -> Text {
 
 test "the samples end as they say" (seed: u64) {
   expect played(finished(seed)).hit is none
+  expect played(putted_out(seed)).hit is none
   expect played(frozen(seed)).hit is not none
 }

@@ -94,12 +94,47 @@ test "in a frozen round, each cut runs from its tee to where its own ball stoppe
   expect (second[0], second.last()) == (Point { x: 0, y: -12_000 }, Point { x: -39_372, y: 2119 })
 }
 
+test "putting out keeps the paper between the four fans of a hook of 91" {
+  early = layers_of("hook it 91, swing, wait 1200, putt out")
+  late = layers_of("hook it 91, swing, wait 1200")
+
+  // Each petal is 89 degrees on from the last, so the fans spread anticlockwise of the quarters.
+  for (x, y) in [(-60.0, -380.0), (380.0, -60.0), (60.0, 380.0), (-380.0, 60.0)] {
+    between = vec2(x, y).rotate(vec2(1.0, 1.0) / 2.0.sqrt())
+    expect depth_at(early, x, y) == 1
+    expect depth_at(early, between.x, between.y) == 0 and depth_at(late, between.x, between.y) == 1
+  }
+}
+
+test "putting out after every figure has closed changes no cut" {
+  expect layers_of("swing, wait {each("120", "300.25")}, putt out") == layers_of("swing")
+}
+
+test "a figure that's a hundredth of a second from closing doesn't drop out" {
+  expect depth_at(layers_of("swing, wait 119.99, putt out"), 0.0, -300.0) == 0
+}
+
+test "a ball that's struck as she putts out cuts nothing" {
+  earlier = each("", "hook it 120, swing, wait 400")
+  stack = layers_of("{earlier}, take the wedge, aim at 45, wait for a gap, swing, putt out")
+  expect stack[10].scores.map(path => path.size) == [1]
+  expect stack.map(layer => layer.holes) == layers_of(earlier).map(layer => layer.holes)
+}
+
+test "putting out with no swing leaves the paper blank" {
+  for layer in layers_of("wait 12.5, putt out") { expect layer == Layer { holes: [], scores: [] } }
+}
+
 test "every ball has a cut that ends where it is, or else is closed" (seed: u64) {
-  frozen = samples.played(samples.frozen(seed))
-  stack = layers(frozen)
-  expect stack.sum(layer => layer.scores.size) == frozen.balls.size
-  for ball in frozen.balls {
-    (shot, age) = (ball.swing.shot, frozen.clock - ball.struck_at)
+  expect_cuts_end_at_the_clock(samples.played(samples.frozen(seed)))
+  expect_cuts_end_at_the_clock(samples.played(samples.putted_out(seed)))
+}
+
+fn expect_cuts_end_at_the_clock(played: Round) {
+  stack = layers(played)
+  expect stack.sum(layer => layer.scores.size) == played.balls.size
+  for ball in played.balls {
+    (shot, age) = (ball.swing.shot, played.clock - ball.struck_at)
     end = shot.position(if age < shot.petals() * 6000 { age } else { 0 })
     expect stack[ball.swing.depth].scores.any(path => {
       (millimetres(path[0]) - shot.position(0)).length() < 0.01
@@ -155,6 +190,10 @@ test "what drops out of a finished round is just what its cuts enclose" (seed: u
 
 test "what drops out of a frozen round is just what its cuts enclose" (seed: u64) {
   expect_only_enclosed_places_drop(samples.frozen(seed), seed)
+}
+
+test "what drops out when she putts out is just what the cuts enclose" (seed: u64) {
+  expect_only_enclosed_places_drop(samples.putted_out(seed), seed)
 }
 
 // A pass is 120 segments, with the tip of its petal half way along.
