@@ -51,7 +51,7 @@ can't be read or has a mistake, and 3 if the picture can't be written.
 | `swing a ring of 12` | play this shot until its pattern repeats 12 times around her, waiting for a gap each time |
 | `wait 12.5 seconds` | stay down that long |
 | `wait for a gap` | stay down for the fewest whole seconds that make this shot safe, so say it last. It only tries waits of under six hours |
-| `putt out` | finish now, without waiting for the figures to close. It must be the round's last phrase |
+| `putt out` | finish now, without waiting for any figure to close but a ring's. It must be the round's last phrase |
 | `12 times:` … `that's it`, or `swing 3 times` | repeat a block, or one phrase |
 | `remember the petal:` … `that's it` | learn a routine, which may play earlier ones |
 | `play the petal` | play it, and keep whatever settings it leaves |
@@ -107,6 +107,10 @@ enclose drops out. A ball that's struck just as the clock stops counts as a miss
 
 It's a finished picture like any other, with exit code 0. The shots, their times and the closest shave
 are as they would have been, and an earlier hit still freezes the picture.
+
+**She still waits for a ring.** A ring is always symmetric in a finished picture, so if one of 2 or
+more is still open, the clock runs on until it closes, and the other balls fly on too. To stop those
+shots early, play them without a ring, as in `3 times: wait for a gap, swing, aim right 30, that's it`.
 
 It must be the round's last phrase, outside any routine or repeat, though asides and blank lines may
 follow it. Anywhere else it's a mistake, even if she never gets to it.

@@ -166,7 +166,7 @@ pub fn play(plan: Script) -> Round {
 
   var caddie = Caddie {}
   caddie.follow(plan, plan.steps, 0)
-  if not plan.putts_out { caddie.round.finish() }
+  caddie.round.finish(plan.putts_out)
   caddie.round
 }
 
@@ -214,7 +214,7 @@ fn Caddie.follow(edit self, plan: Script, steps: [Step], nesting: Int) {
         @petals = petals
       }
       :reach(amount) => @reach.change(amount, line)
-      :swing => @swing(line)
+      :swing => @swing(line, folds: 1)
       :swing_ring(folds) => @swing_ring(folds, line)
       :wait(ticks) if ticks <= last_tick - @round.clock => @round.wait(ticks)
       :wait(_) => fail Mistake { line, message: "that's longer than my watch can count" }
@@ -251,14 +251,14 @@ fn Caddie.shot(self) -> Shot {
   Shot { aim: @aim, bend, reach }
 }
 
-fn Caddie.swing(edit self, line: Int) {
+fn Caddie.swing(edit self, line: Int, folds: Count) {
   proved require @round.hit is none
 
   claim if succeeds { begun(@round) == begun(old @round) + [@next_call(line)] }
 
   depth = Depth.of(@depth.value)
     else fail @depth.mistake("the bag only runs from the driver down to the wedge")
-  swing = Swing { shot: @shot(), depth, cue: Cue { line, via: @via.reversed() } }
+  swing = Swing { shot: @shot(), depth, cue: Cue { line, via: @via.reversed() }, folds }
   @check_room(swing)
   @round.swing(swing)
   @between = ring.between(@aim, swing.shot.petals())
@@ -284,7 +284,7 @@ fn Caddie.swing_ring(edit self, folds: Count, line: Int) {
 
     @aim = aim
     @wait_for_gap(line)
-    @swing(line)
+    @swing(line, folds)
   }
 
   @aim = first.aim

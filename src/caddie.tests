@@ -179,6 +179,7 @@ type Model {
   petals: Few? = none,
   reach: Int = 400,
   last_played: (Int, Int)? = none,  // the aim of the last swing or ring, and all its petals
+  rings_close_at: Int = 0,
   is_refused: Bool = false,
 }
 
@@ -195,7 +196,7 @@ fn Model.exact_bend(self) -> Bend {
   Bend { laps, petals }
 }
 
-fn Model.obey(edit self, order: Order, cue: Cue) {
+fn Model.obey(edit self, order: Order, cue: Cue, in_ring_of: Few = 1) {
   if @is_refused or @round.hit is not none { return }
   if order is :hook(_) | :slice(_) | :straight { @petals = none }
   if order is :hook_for(_, petals) | :slice_for(petals) { @petals = petals }
@@ -227,20 +228,23 @@ fn Model.obey(edit self, order: Order, cue: Cue) {
       @is_refused = (order is :swing_in_a_gap and @round.wait_for_gap(shot) is not :found)
         or @petals_since(0) + shot.petals() > 10_000
       if @is_refused { return }
-      @round.swing(Swing { shot, depth: @depth, cue })
+      @round.swing(Swing { shot, depth: @depth, cue, folds: in_ring_of })
       @last_played = (@aim, shot.petals())
     }
     :ring(folds) => {
       (first, earlier) = (@aim, @round.balls.size)
       for at in 0..folds {
         @aim = first + share_of(36_000 * at, folds)
-        @obey(:swing_in_a_gap, cue)
+        @obey(:swing_in_a_gap, cue, in_ring_of: folds)
         if @is_refused { return }
         if @petals_since(earlier) % folds == 0 { break }
       }
 
       @aim = first
       @last_played = (first, @petals_since(earlier))
+      if folds > 1 {
+        @rings_close_at = max(@rings_close_at, @round.clock + 6000 * @exact_bend().petals)
+      }
     }
   }
 }
@@ -286,7 +290,10 @@ test "a round plays as its words do, written out one order at a time" (
     expect played(source) fails Mistake { .. }
     expect played("{source}\nputt out") fails Mistake { .. }
   } else {
-    expect played("{source}\nputt out") == model.round
+    var early = copy model.round
+    early.wait(max(model.rings_close_at - early.clock, 0))
+    expect played("{source}\nputt out") == early
+
     model.round.finish()
     expect played(source) == model.round
   }
@@ -298,6 +305,21 @@ test "she can putt out just when standing up would get her hit" {
 
   early = played("{setup}, putt out")
   expect early.hit is none and early.shave is none and early.clock == 11_800
+}
+
+test "putting out waits for a ring that's still open, and for nothing else" {
+  (said, clock) = each(
+    ("swing a ring of 12", 24_800),
+    ("swing a ring of 12, wait 239.99", 24_800),
+    ("swing a ring of 12, wait 240.01", 24_801),
+    ("swing a ring of 12, hook it 91, wait for a gap, swing", 24_800),
+    ("swing a ring of 12, keep it straight, swing a ring of 2", 24_800),
+    ("swing a ring of 4", 24_100),
+    ("swing a ring of 1", 100),
+    ("swing a ring of 12 0 times, swing", 100),
+    ("3 times: wait for a gap, swing, aim right 30, that's it", 800),
+  )
+  expect played("hook it 90, {said}, putt out").clock == clock
 }
 
 test "the limit on petals counts whole figures, even if she putts out before they close" {
@@ -336,7 +358,11 @@ test "a ring waits for its gaps, even if a swing would have been hit" {
 
   ringed = played("{setup}, swing a ring of 8")
   expect ringed.hit is none and ringed.balls.size == 5
-  expect ringed == played("{setup}, 4 times: wait for a gap, swing, aim right 45, that's it")
+
+  by_hand = played("{setup}, 4 times: wait for a gap, swing, aim right 45, that's it")
+  expect (ringed.clock, ringed.shave, ringed.hit) == (by_hand.clock, by_hand.shave, by_hand.hit)
+  expect ringed.balls.map(ball => round.Ball { ..ball, swing: Swing { ..ball.swing, folds: 1 } })
+    == by_hand.balls
 }
 
 test "aiming between the petals goes by what was played last, whatever has been said since" {

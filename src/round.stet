@@ -1,5 +1,5 @@
 // A round in play: the balls in the air, the clock, and whether anything has hit her.
-import ./flight { Bearing, Shot, Ticks, pass_ticks, ticks_per_second }
+import ./flight { Bearing, Count, Shot, Ticks, pass_ticks, ticks_per_second }
 import ./golfer
 
 // She's on her feet for a second, and ducks as the ball leaves. A swing includes both its first
@@ -15,7 +15,8 @@ pub type Depth = Int where 1 <= it <= 10
 // The line that said "swing", and the lines that played the routines around it, innermost first.
 pub data Cue { line: Int, via: List<Int> = [] }
 
-pub data Swing { shot: Shot, depth: Depth, cue: Cue }
+// `folds` is the count of the ring that it's part of. A swing by itself is a ring of 1.
+pub data Swing { shot: Shot, depth: Depth, cue: Cue, folds: Count = 1 }
 pub data Ball { swing: Swing, struck_at: Ticks }
 
 // How near a ball came to her at one moment. `ball` is its index, and `gap` is in micrometres.
@@ -290,26 +291,31 @@ proof fn stays_full(balls: [Ball], shot: Shot, start: Int, period: Int, seconds:
   }
 }
 
-// She takes her time over the last putt, until every ball has closed its figure. If she's been hit,
-// the clock stays stopped.
-pub fn Round.finish(edit self) {
+// She takes her time over the last putt, until every ball has closed its figure. If she putts out,
+// she only waits for rings, which are lopsided until they close. If she's been hit, the clock stays
+// stopped.
+pub fn Round.finish(edit self, putts_out: Bool = false) {
   claim @balls == old @balls and @hit == old @hit and @shave == old @shave
   claim if @hit is not none {
     @clock == old @clock
   } else {
     every ball in @balls {
-      @clock - ball.struck_at >= ball.swing.shot.petals() * pass_ticks
+      if not putts_out or ball.swing.folds > 1 {
+        @clock - ball.struck_at >= ball.swing.shot.petals() * pass_ticks
+      }
     }
   }
 
-  // The clock never goes back, and she waits no longer than the last figure takes.
+  // The clock never goes back, and she waits no longer than the last of those figures takes.
   claim @clock >= old @clock
   claim @clock == old @clock or any ball in @balls {
-    @clock - ball.struck_at == ball.swing.shot.petals() * pass_ticks
+    (not putts_out or ball.swing.folds > 1)
+      and @clock - ball.struck_at == ball.swing.shot.petals() * pass_ticks
   }
 
   if @hit is not none { return }
   for ball in @balls {
+    if putts_out and ball.swing.folds == 1 { continue }
     @clock = max(@clock, ball.struck_at + ball.swing.shot.petals() * pass_ticks)
   }
 }

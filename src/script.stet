@@ -33,7 +33,7 @@ pub data Script {
   papers: Papers = Pack.cathedral.papers(),
   steps: List<Step> = [],
   routines: List<List<Step>> = [],
-  putts_out: Bool = false,  // whether she finishes without waiting for the figures to close
+  putts_out: Bool = false,  // whether its last phrase is "putt out"
 }
 
 // How deep repeats and routines may nest. It's only there so that the stack can't overflow.

@@ -226,6 +226,14 @@ test "a ring that's played has the same cuts when it's turned, and retraces noth
   expect_ring(stack[1].scores, folds)
 }
 
+test "a ring has the same cuts when it's turned, however soon she putts out" {
+  (folds, petals, seconds) = (each(2, 7, 12), each(1, 4, 7), each(0, 200))
+  stack =
+    layers_of("hook it for {petals} petals, swing a ring of {folds}, wait {seconds}, putt out")
+  expect stack[1].scores.all(cut => cut.size == 120 * petals + 1)
+  expect_ring(stack[1].scores, folds)
+}
+
 // The longest shots show the rounding of their aims the most.
 test "any ring within the limits has the same cuts when it's turned, and retraces nothing" (
   aim: Bearing,
