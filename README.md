@@ -22,6 +22,7 @@ can't be read or has a mistake, and 3 if the picture can't be written.
 | sunflower.round | Petals at the golden angle |
 | rose-window.round | Two hundred hooks |
 | seven-lights.round | A seven-fold window, with every angle left to the caddie |
+| sweet-william.round | Five scalloped fans, kept by putting out |
 
 ## The caddie's murmur
 

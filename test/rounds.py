@@ -21,7 +21,11 @@ EXPECTED = {
     "seven-lights": (0, 43),
     "snowflake": (0, 23),
     "sunflower": (0, 65),
+    "sweet-william": (0, 9),
 }
+
+# How many figures are still open, in the rounds where she putts out.
+LEFT_OPEN = {"sweet-william": 7}
 
 
 def play(source):
@@ -37,7 +41,7 @@ def points(path_data):
         yield x / 100, y / 100
 
 
-def check(name, source, exit_code, balls, says=""):
+def check(name, source, exit_code, balls, says="", left_open=0):
     run = play(source)
     assert run.returncode == exit_code, (name, run.stderr)
     assert says in run.stderr.decode(), (name, run.stderr)
@@ -52,7 +56,8 @@ def check(name, source, exit_code, balls, says=""):
     assert len(cuts) == balls, (name, len(cuts))
     for cut in cuts:
         assert all(119.99 < math.hypot(x, y) < 480.01 for x, y in cut), f"{name}: out of orbit"
-        assert exit_code == 1 or cut[0] == cut[-1], f"{name}: a figure isn't closed"
+    still_open = sum(cut[0] != cut[-1] for cut in cuts)
+    assert exit_code == 1 or still_open == left_open, f"{name}: {still_open} figures are open"
     return cuts
 
 
@@ -84,7 +89,8 @@ def check_refused(source, says):
 
 assert sorted(path.stem for path in ROUNDS.glob("*.round")) == sorted(EXPECTED)
 for name, (exit_code, balls) in EXPECTED.items():
-    check(name, (ROUNDS / f"{name}.round").read_bytes(), exit_code, balls)
+    source = (ROUNDS / f"{name}.round").read_bytes()
+    check(name, source, exit_code, balls, left_open=LEFT_OPEN.get(name, 0))
 
 check("an empty round", b"", 0, 0)
 check(
@@ -103,6 +109,13 @@ check(
     0,
     30,
     says="360:40.00",
+)
+check(
+    "nearly ten thousand petals, all left open",
+    b"hook it 77, 27 times: wait for a gap, swing, aim right 13, that's it, wait 21000, putt out",
+    0,
+    27,
+    left_open=27,
 )
 check("the longest figure", b"give it 480, slice it 179, take the wedge, swing", 0, 1)
 check_ring(petals=27, folds=359, balls=359)
