@@ -41,8 +41,8 @@ type Caddie {
 }
   claim is_within_limits(@round) and 0 <= @turns <= max_turns
 
-// A swing that's called for: where it was said, and how many petals its shot has.
-spec data Call { cue: Cue, petals: Int }
+// A swing that's called for: where it was said, how many petals its shot has, and its ring's count.
+spec data Call { cue: Cue, petals: Int, folds: Int = 1 }
 
 // The swings that have been called for so far, in order, and the bend and the count that stand.
 spec data Said { calls: List<Call> = [], bend: Int = 0, count: Count? = none }
@@ -65,7 +65,7 @@ spec fn said_after(start: Said, plan: Script, steps: [Step], via: [Int], nesting
     :swing => Said { ..said, calls: said.calls + [call] }
     :swing_ring(folds) => Said {
       ..said,
-      calls: said.calls + copies(call, folds / petals_said(said).gcd(folds)),
+      calls: said.calls + copies(Call { ..call, folds }, folds / petals_said(said).gcd(folds)),
     }
     :repeat(times, repeated) => times_over(said, times, plan, repeated, via, nesting + 1)
     :play(routine) =>
@@ -110,7 +110,9 @@ spec fn turns_in(plan: Script, steps: [Step], nesting: Int) -> Int {
   }
 }
 
-spec fn call_of(swing: Swing) -> Call { Call { cue: swing.cue, petals: swing.shot.petals() } }
+spec fn call_of(swing: Swing) -> Call {
+  Call { cue: swing.cue, petals: swing.shot.petals(), folds: swing.folds }
+}
 
 // Each swing that she has begun, including one that a hit cut short.
 spec fn begun(played: Round) -> [Call] {
@@ -128,8 +130,8 @@ spec fn Caddie.heard(self) -> Said {
   Said { calls: begun(@round), bend: @bend.value, count: @petals }
 }
 
-spec fn Caddie.next_call(self, line: Int) -> Call {
-  Call { cue: Cue { line, via: @via.reversed() }, petals: petals_said(@heard()) }
+spec fn Caddie.next_call(self, line: Int, folds: Int) -> Call {
+  Call { cue: Cue { line, via: @via.reversed() }, petals: petals_said(@heard()), folds }
 }
 
 // Whether she has followed the calls, and unless she's been hit, has the same bend and count.
@@ -151,16 +153,18 @@ pub fn play(plan: Script) -> Round {
   claim if succeeds { is_within_limits(result) }
   claim if succeeds and result.hit is none { turns_in(plan, plan.steps, 0) <= 1_000_000 }
 
-  // Each ball carries the lines that launched it and has the petals that were asked for, and no
-  // swing is skipped or added.
+  // Each ball carries the lines that launched it and has the petals and the ring that were
+  // asked for, and no swing is skipped or added.
   claim if succeeds {
     has_followed(result, said_after(Said {}, plan, plan.steps, [], 0).calls)
   }
 
-  // Unless she's hit or putts out, every figure has closed.
-  claim if succeeds and result.hit is none and not plan.putts_out {
+  // Unless she's hit, every figure has closed, or if she putts out, every ring's.
+  claim if succeeds and result.hit is none {
     every ball in result.balls {
-      result.clock - ball.struck_at >= ball.swing.shot.petals() * flight.pass_ticks
+      if not plan.putts_out or ball.swing.folds > 1 {
+        result.clock - ball.struck_at >= ball.swing.shot.petals() * flight.pass_ticks
+      }
     }
   }
 
@@ -254,7 +258,9 @@ fn Caddie.shot(self) -> Shot {
 fn Caddie.swing(edit self, line: Int, folds: Count) {
   proved require @round.hit is none
 
-  claim if succeeds { begun(@round) == begun(old @round) + [@next_call(line)] }
+  claim if succeeds {
+    begun(@round) == begun(old @round) + [@next_call(line, folds)]
+  }
 
   depth = Depth.of(@depth.value)
     else fail @depth.mistake("the bag only runs from the driver down to the wedge")
@@ -273,14 +279,15 @@ fn Caddie.swing_ring(edit self, folds: Count, line: Int) {
   claim if succeeds {
     @aim == old @aim
       and begun(@round)
-        == begun(old @round) + copies(@next_call(line), folds / petals_said(@heard()).gcd(folds))
+        == begun(old @round)
+          + copies(@next_call(line, folds), folds / petals_said(@heard()).gcd(folds))
   }
 
   first = @shot()
   aims = ring.aims(first.aim, folds, first.petals())
   for done, aim in aims {
     invariant @round.hit is none
-    invariant begun(@round) == begun(old @round) + copies(@next_call(line), done)
+    invariant begun(@round) == begun(old @round) + copies(@next_call(line, folds), done)
 
     @aim = aim
     @wait_for_gap(line)
