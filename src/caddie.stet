@@ -49,13 +49,19 @@ spec data Said { calls: List<Call> = [], bend: Int = 0, count: Count? = none }
 
 // What has been said after `steps` too, with repeats, routines and rings written out. `via` is
 // innermost first, as in a cue.
-spec fn said_after(start: Said, plan: Script, steps: [Step], via: [Int], nesting: Int) -> Said {
+spec fn said_after(
+  start: Said,
+  routines: [List<Step>],
+  steps: [Step],
+  via: [Int],
+  nesting: Int,
+) -> Said {
   claim start.calls.is_prefix_of(result.calls)
   decreases (script.max_nesting + 1 - nesting, 0, steps.size)
 
   step = steps.last() else return start
   if nesting > script.max_nesting or via.size > script.max_nesting { return start }
-  said = said_after(start, plan, steps[..steps.size - 1], via, nesting)
+  said = said_after(start, routines, steps[..steps.size - 1], via, nesting)
   call = Call { cue: Cue { line: step.line, via }, petals: petals_said(said) }
   match step.action {
     :bend(:exactly(bend)) => Said { ..said, bend, count: none }
@@ -67,9 +73,9 @@ spec fn said_after(start: Said, plan: Script, steps: [Step], via: [Int], nesting
       ..said,
       calls: said.calls + copies(Call { ..call, folds }, folds / petals_said(said).gcd(folds)),
     }
-    :repeat(times, repeated) => times_over(said, times, plan, repeated, via, nesting + 1)
+    :repeat(times, repeated) => times_over(said, times, routines, repeated, via, nesting + 1)
     :play(routine) =>
-      said_after(said, plan, plan.routines.get(routine) else [], [step.line] + via, nesting + 1)
+      said_after(said, routines, routines.get(routine) else [], [step.line] + via, nesting + 1)
     else => said
   }
 }
@@ -77,7 +83,7 @@ spec fn said_after(start: Said, plan: Script, steps: [Step], via: [Int], nesting
 spec fn times_over(
   start: Said,
   times: Int,
-  plan: Script,
+  routines: [List<Step>],
   steps: [Step],
   via: [Int],
   nesting: Int,
@@ -86,7 +92,13 @@ spec fn times_over(
   decreases (script.max_nesting + 1 - nesting, times, 0)
 
   if times <= 0 or nesting > script.max_nesting { return start }
-  said_after(times_over(start, times - 1, plan, steps, via, nesting), plan, steps, via, nesting)
+  said_after(
+    times_over(start, times - 1, routines, steps, via, nesting),
+    routines,
+    steps,
+    via,
+    nesting,
+  )
 }
 
 spec fn copies(call: Call, count: Int) -> [Call] {
@@ -98,14 +110,14 @@ spec fn petals_said(said: Said) -> Count {
 }
 
 // How many times `steps` call for a repeat to go round, or a routine to be played.
-spec fn turns_in(plan: Script, steps: [Step], nesting: Int) -> Int {
+spec fn turns_in(routines: [List<Step>], steps: [Step], nesting: Int) -> Int {
   decreases (script.max_nesting + 1 - nesting, steps.size)
 
   step = steps.last() else return 0
   if nesting > script.max_nesting { return 0 }
-  turns_in(plan, steps[..steps.size - 1], nesting) + match step.action {
-    :repeat(times, repeated) => max(times, 0) * (1 + turns_in(plan, repeated, nesting + 1))
-    :play(routine) => 1 + turns_in(plan, plan.routines.get(routine) else [], nesting + 1)
+  turns_in(routines, steps[..steps.size - 1], nesting) + match step.action {
+    :repeat(times, repeated) => max(times, 0) * (1 + turns_in(routines, repeated, nesting + 1))
+    :play(routine) => 1 + turns_in(routines, routines.get(routine) else [], nesting + 1)
     else => 0
   }
 }
@@ -151,12 +163,12 @@ spec fn is_within_limits(played: Round) -> Bool {
 
 pub fn play(plan: Script) -> Round {
   claim if succeeds { is_within_limits(result) }
-  claim if succeeds and result.hit is none { turns_in(plan, plan.steps, 0) <= 1_000_000 }
+  claim if succeeds and result.hit is none { turns_in(plan.routines, plan.steps, 0) <= 1_000_000 }
 
   // Each ball carries the lines that launched it and has the petals and the ring that were
   // asked for, and no swing is skipped or added.
   claim if succeeds {
-    has_followed(result, said_after(Said {}, plan, plan.steps, [], 0).calls)
+    has_followed(result, said_after(Said {}, plan.routines, plan.steps, [], 0).calls)
   }
 
   // Unless she's hit, every figure has closed, or if she putts out, every ring's.
@@ -169,31 +181,48 @@ pub fn play(plan: Script) -> Round {
   }
 
   var caddie = Caddie {}
-  caddie.follow(plan, plan.steps, 0)
+  caddie.follow(plan.routines, plan.steps, 0)
   caddie.round.finish(plan.putts_out)
   caddie.round
 }
 
-fn Caddie.follow(edit self, plan: Script, steps: [Step], nesting: Int) {
+// Putting out never changes which shots were played, when they were struck, the closest shave or a
+// hit. Nor does it make a round longer. This is only here to be proved.
+pub fn putting_out_only_stops_the_clock(plan: Script) -> Bool {
+  claim if succeeds { result }
+
+  early = play(Script { ..plan, putts_out: true })
+  late = play(Script { ..plan, putts_out: false })
+  early.balls == late.balls
+    and early.shave == late.shave
+    and early.hit == late.hit
+    and early.clock <= late.clock
+}
+
+fn Caddie.follow(edit self, routines: [List<Step>], steps: [Step], nesting: Int) {
   proved require @round.hit is none, 0 <= @via.size <= nesting
 
   claim if succeeds {
     @via == old @via
-      and @is_up_to(said_after((old self).heard(), plan, steps, @via.reversed(), nesting))
+      and @is_up_to(said_after((old self).heard(), routines, steps, @via.reversed(), nesting))
   }
 
-  claim if succeeds and @round.hit is none { @turns == old @turns + turns_in(plan, steps, nesting) }
+  claim if succeeds and @round.hit is none {
+    @turns == old @turns + turns_in(routines, steps, nesting)
+  }
 
   spec via = @via.reversed()
   spec at_start = @heard()
   for at, step in steps {
     invariant @via == old @via
-    invariant @is_up_to(said_after(at_start, plan, steps[..at], via, nesting))
-    invariant if @round.hit is none { @turns == old @turns + turns_in(plan, steps[..at], nesting) }
+    invariant @is_up_to(said_after(at_start, routines, steps[..at], via, nesting))
+    invariant if @round.hit is none {
+      @turns == old @turns + turns_in(routines, steps[..at], nesting)
+    }
 
-    proof calls_for_more(at_start, plan, steps, at, via, nesting)
-    proof calls_for_more(at_start, plan, steps, at + 1, via, nesting)
-    spec so_far = said_after(at_start, plan, steps[..at], via, nesting)
+    proof calls_for_more(at_start, routines, steps, at, via, nesting)
+    proof calls_for_more(at_start, routines, steps, at + 1, via, nesting)
+    spec so_far = said_after(at_start, routines, steps[..at], via, nesting)
     spec turns_so_far = @turns
     prove steps[..at + 1][..at] == steps[..at]
     if @round.hit is not none { return }
@@ -225,18 +254,18 @@ fn Caddie.follow(edit self, plan: Script, steps: [Step], nesting: Int) {
       :wait_for_gap => @wait_for_gap(line)
       :repeat(times, repeated) => for done in 0..times {
         invariant @via == old @via and @round.hit is none
-        invariant @heard() == times_over(so_far, done, plan, repeated, via, nesting + 1)
-        invariant @turns == turns_so_far + done * (1 + turns_in(plan, repeated, nesting + 1))
+        invariant @heard() == times_over(so_far, done, routines, repeated, via, nesting + 1)
+        invariant @turns == turns_so_far + done * (1 + turns_in(routines, repeated, nesting + 1))
 
         @count_turn(line)
-        @follow(plan, repeated, nesting + 1)
-        proof repeats_go_on(so_far, done + 1, times, plan, repeated, via, nesting + 1)
+        @follow(routines, repeated, nesting + 1)
+        proof repeats_go_on(so_far, done + 1, times, routines, repeated, via, nesting + 1)
         if @round.hit is not none { return }
       }
       :play(routine) => {
         @count_turn(line)
         @via.push(line)
-        @follow(plan, plan.routines[routine], nesting + 1)
+        @follow(routines, routines[routine], nesting + 1)
         @via.pop()
       }
     }
@@ -350,7 +379,7 @@ fn Caddie.count_turn(edit self, line: Int) {
 // to there are the start of all that were called for.
 proof fn calls_for_more(
   start: Said,
-  plan: Script,
+  routines: [List<Step>],
   steps: [Step],
   done: Int,
   via: [Int],
@@ -358,12 +387,12 @@ proof fn calls_for_more(
 ) {
   require 0 <= done <= steps.size
 
-  claim said_after(start, plan, steps[..done], via, nesting).calls
-    .is_prefix_of(said_after(start, plan, steps, via, nesting).calls)
+  claim said_after(start, routines, steps[..done], via, nesting).calls
+    .is_prefix_of(said_after(start, routines, steps, via, nesting).calls)
   decreases steps.size
 
   if done < steps.size {
-    calls_for_more(start, plan, steps[..steps.size - 1], done, via, nesting)
+    calls_for_more(start, routines, steps[..steps.size - 1], done, via, nesting)
   }
 }
 
@@ -371,13 +400,13 @@ proof fn repeats_go_on(
   start: Said,
   done: Int,
   times: Int,
-  plan: Script,
+  routines: [List<Step>],
   steps: [Step],
   via: [Int],
   nesting: Int,
 ) {
   require done <= times
 
-  claim times_over(start, done, plan, steps, via, nesting).calls
-    .is_prefix_of(times_over(start, times, plan, steps, via, nesting).calls)
+  claim times_over(start, done, routines, steps, via, nesting).calls
+    .is_prefix_of(times_over(start, times, routines, steps, via, nesting).calls)
 }

@@ -427,7 +427,7 @@ test "with any bends, a round is refused at the swing that passes 10,000 petals,
 fn Caddie.after(self, source: Str) -> Caddie {
   plan = script.parse(source)
   var next = copy self
-  next.follow(plan, plan.steps, 0)
+  next.follow(plan.routines, plan.steps, 0)
   next
 }
 
