@@ -201,7 +201,10 @@ These are proved, with the space between her and each ball taken every hundredth
   no gap will ever come, no later one would do either. The wording of those two mistakes is only
   tested. A wait only moves the clock, and never back.
 - Unless she's hit or putts out, every ball has flown long enough to close its figure by the last
-  putt.
+  putt. If she putts out unhit, every ball of a ring of 2 or more has. She waits for nothing else.
+- A round that's played both with `putt out` and without has the same shots, struck at the same
+  times, the same closest shave and the same hit. Putting out never makes it longer. That it's refused
+  either way or neither is only tested, as is where the phrase may go.
 - Each ball has one cut, which passes through the ball's place at every half second. It ends where
   the ball was when the clock stopped, or where its figure closed.
 
@@ -222,14 +225,15 @@ tested:
   their reach. For every count of petals, a ball is back on its tee after that many passes and no
   sooner. The drawn cuts are within 0.12 mm of the flights.
 - **What drops out, and from how many sheets,** is compared with a flood fill, on generated cuts that
-  overlap and meet, and with a search for loops, on generated rounds both finished and frozen.
+  overlap and meet, and with a search for loops, on generated rounds that are played to the end,
+  putted out or frozen.
 - **The SVG** is read back by a small viewer in the tests. It has every hole and cut, and the colour
   at a place is that of the first sheet that's left there.
 - **The figures.** A closer shave has a longer curl. In a frozen picture, each ball is drawn where it
   is, the burst is behind her, and the caddie and the flag are clear of her and the tee. Standing,
   her head and shirt are within the shape that the balls have to miss, and a ball that hits her is
   drawn within 4 mm of them. At the last putt, everything that's drawn over the paper is below the
-  orbits.
+  orbits, and is the same if she putts out.
 - **The scorecard's** ball numbers, clubs, times and distances, and the routines' lines that it lists.
 - **The caption** fits under the picture, going by the widths of characters in two serif fonts.
 - **The round's file** isn't overwritten by `-o`, whether it's named, linked, redirected or piped.
