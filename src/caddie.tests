@@ -291,7 +291,7 @@ test "a round plays as its words do, written out one order at a time" (
     expect played("{source}\nputt out") fails Mistake { .. }
   } else {
     var early = copy model.round
-    early.wait(max(model.rings_close_at - early.clock, 0))
+    if early.hit is none { early.wait(max(model.rings_close_at - early.clock, 0)) }
     expect played("{source}\nputt out") == early
 
     model.round.finish()
@@ -320,6 +320,11 @@ test "putting out waits for a ring that's still open, and for nothing else" {
     ("3 times: wait for a gap, swing, aim right 30, that's it", 800),
   )
   expect played("hook it 90, {said}, putt out").clock == clock
+}
+
+test "a hit stops the clock before she putts out, even with a ring still open" {
+  frozen = played("slice it for 5 petals, swing a ring of 2, hook it 0, swing, putt out")
+  expect frozen.hit is not none and frozen.clock == 297
 }
 
 test "the limit on petals counts whole figures, even if she putts out before they close" {
