@@ -54,3 +54,53 @@ read, apart from the long dash. The rest stay as they are, as rules in NOTES.md.
 - **A word processor's marks aren't understood.** Curly quotes round a title, `…`, `—` and no-break
   spaces are mistakes that name their line. Lines that end in a lone CR count as one line, so an aside
   on the first hides the whole round.
+
+## 2027-01-07: second independent review
+
+### What was tried
+- About 2,000 random rounds with petals by number, rings, gaps and `putt out`, against a separate
+  program. Every hit, blamed line, shave, clock and cut agreed. The holes were compared with a flood
+  fill, and where a gap was too narrow for it, with a search for loops along the true flights. Four
+  rounds differed, which led to bug 1.
+- 18,000 rounds of two shots, each at four aims, to see whether turning a round changes its holes.
+- `putt out` in and out of place, odd words, names and titles, the largest numbers and the deepest
+  nesting. Closed and full streams, and the picture sent over its round or back into the program.
+- About 30 dense rounds near the limits on misses and petals, which took up to 14 s and 142 MB.
+  Pictures in Chromium. No input made the program panic.
+
+### Bugs, worst first
+1. **A shape that two cuts enclose stays in the paper, at some aims.**
+
+       aim at 10, hook it 30, swing, slice it for 7 petals, swing, wait 90, putt out
+
+   The two shots have the same aim and length, so their flights meet at the tip of the first petal,
+   and they cross again to her right. The leaf between them, of 33,578 mm², should drop out, by the
+   spec and by rules 1 and 4. It's enclosed whether or not the tees are rounded, and it looks closed
+   in the picture. But nothing drops out, and the exit code is 0. With `aim at 0`, which only turns
+   the round, the leaf does drop out. It's missed at 152 of the 360 whole aims.
+
+   A frozen round does the same: end it with `wait 63, aim right 270, swing` instead. Of 12,000 random
+   two-shot rounds that putt out, 117 gained or lost over 2,000 mm² of hole by being turned, such as
+   `hook it for 7 petals, swing, slice it 90, swing, wait 90, putt out` at aims of 0 and 10. None of
+   6,000 did when every figure was left to close.
+2. **Capitals matter in a Turkish name.** This one is small.
+   `remember the Işık: swing, that's it, play the ışık`, or the same with `İnci` and `inci`. NOTES.md
+   says that capitals don't matter "in any alphabet", so the routine should be played, or else that
+   rule should name its exception. It said `I don't know a routine called "ışık" yet`, and exited
+   with 2.
+
+### For the owner to decide
+These are gaps that README.md or NOTES.md names.
+- **One ring can undo `putt out`.** This is the open question in NOTES.md, and it can cost six hours.
+  `hook it 91, swing a ring of 4, wait 1200, putt out` is the same single shot as the ticket's
+  example, but it ends at 360:01.00, so the four fans become the plain disc that the ticket set out to
+  avoid. Nothing says that a ring kept her waiting. The alternatives are to stop the clock anyway, or
+  to say so on the scorecard.
+- **A round within the limits can take an hour.**
+  `hook it 90, swing a ring of 40, 1000000 times: wait for a gap, that's it` took 45 s for 10 balls,
+  as README.md warns. By that sum, 1,000 balls would take over an hour, with nothing printed. Only a
+  mistaken repeat is likely to do this. The alternative is a limit on waits for a gap.
+- **An `and` in a routine's name can add swings without warning.** `and` ends a phrase, so
+  `remember the aim and swing: aim right 30, wait for a gap, swing, that's it, play the aim and swing`
+  learns a routine called "aim", and plays 3 misses where 1 was meant. The alternative is to refuse a
+  `remember` that ends at `and` or `then`.
