@@ -179,34 +179,33 @@ for hundreds of petals.
 
 These are proved, with the space between her and each ball taken every hundredth of a second:
 
-- A swing ends in a hit exactly when a ball touches her during it, including its first moment and its
-  last. The clock stops at the first touch, the oldest ball that's touching her then is blamed, her
-  own ball isn't struck, and nothing more is played.
-- The closest shave really happened, no ball came closer in any swing that she finished, and of equal
-  shaves it's the first, by swing, then by moment, then by ball.
-- Unless a round is refused, each of its swings is played, in order, up to any hit. Each ball carries
-  the line of its `swing` or ring, and those of the routines around it.
-- A shot has the count of petals that was asked for, until a plain bend drops it. After that many
-  passes it retraces its flight exactly, and no sooner pass comes to a whole number of laps.
-- The bend for an amount and a count is the nearest that there is, and the more hooked of two as
-  near. That she then plays that very bend is only tested.
-- A ring has the fewest shots whose petals come to a multiple of its count. No ball hits her during
-  it, and it leaves her aim as it was. Where its shots are aimed is only tested.
-- A round that isn't refused has at most 1,000 swings and 10,000 petals, counting a swing that she's
-  hit in. One that reaches the last putt has at most 1,000,000 turns and plays. For a frozen round,
-  counting those is only tested.
-- The scorecard gives the line of the ball that hit her, or else of the one that came closest.
-- If `wait for a gap` finds a gap, that shot is safe to play at once, and no earlier whole second
-  was. It waits under six hours, and only gives up if no such whole second would do. If it finds that
-  no gap will ever come, no later one would do either. The wording of those two mistakes is only
-  tested. A wait only moves the clock, and never back.
-- Unless she's hit or putts out, every ball has flown long enough to close its figure by the last
-  putt. If she putts out unhit, every ball of a ring of 2 or more has. She waits for nothing else.
-- A round that's played both with `putt out` and without has the same shots, struck at the same
-  times, the same closest shave and the same hit. Putting out never makes it longer. That it's refused
-  either way or neither is only tested, as is where the phrase may go.
-- Each ball has one cut, which passes through the ball's place at every half second. It ends where
-  the ball was when the clock stopped, or where its figure closed.
+- **Hits.** A swing ends in a hit exactly when a ball touches her during it, including its first
+  moment and its last. The clock stops at the first touch, the oldest ball that's touching her then is
+  blamed, her own ball isn't struck, and nothing more is played.
+- **The closest shave** really happened, and no ball came closer in any swing that she finished. Of
+  equal shaves it's the first, by swing, then by moment, then by ball.
+- **Swings.** Unless a round is refused, each of its swings is played, in order, up to any hit. Each
+  ball carries the line of its `swing` or ring, and those of the routines around it.
+- **The scorecard** gives the line of the ball that hit her, or else of the one that came closest.
+- **Petals.** A shot has the count that was asked for, until a plain bend drops it. After that many
+  minutes the ball retraces its flight exactly, and no earlier minute ends on a whole lap. The bend
+  that's worked out for the count is the nearest to the amount that was said, and the more hooked of
+  two as near.
+- **A ring** has the fewest shots whose petals come to a multiple of its count. No ball hits her during
+  it, and it leaves her aim as it was.
+- **Gaps.** When the caddie finds a gap, that shot is safe to play at once, and no earlier whole second
+  was. The search covers every whole second under six hours, and only gives up if none would do. If it
+  finds that no gap will ever come, no later second would do either. A wait only moves the clock, and
+  never back.
+- **Limits.** A round that isn't refused has at most 1,000 swings and 10,000 petals, counting a swing
+  that she's hit in. One that reaches the last putt has at most 1,000,000 turns and plays.
+- **The last putt.** By then, every ball has flown long enough to close its figure. If she putts out,
+  that's only promised for rings of 2 or more.
+- **Putting out** changes no shot, no time that one was struck, no closest shave and no hit, and never
+  makes a round longer. That it really stops the clock early is only tested.
+- **Cuts.** Each ball has one cut, which passes through the ball's place at every half second. It ends
+  where the ball was when the clock stopped, or where its figure closed. Nothing is proved about what
+  drops out.
 
 The compiler also checks that playing and drawing use no clock, file or random number.
 
@@ -214,19 +213,24 @@ The proofs take on trust the sums that say where a ball is, and how far it is fr
 rule out a crash: some ranges and overflows are only checked as the program runs. The rest is only
 tested:
 
-- **That she does as she's told.** Generated rounds are compared with a model, for the aim, club,
-  bend and length of each shot, including rings and aiming between petals, and for the waits between
-  them. Examples cover reading the words, counting the lines, and which rounds are refused.
+- **That she does as she's told:** that each shot has the right aim, club, bend and length, including
+  in rings and between petals, and that she waits when she's told to, for a time or for a gap.
+  Generated rounds are compared with a model. Examples cover reading the words, counting the lines,
+  which rounds are refused, and what the mistakes say.
+- **That `putt out` waits for nothing but rings,** that it must come last, and that it makes no other
+  difference to whether a round is refused.
 - **A ring's cuts** are the same to 0.1 mm when they're turned, and none retraces another, on
   generated rings up to the limit on petals, and in the picture of a ring of 359.
 - **That a round within the limits is played,** and the line and message of one that isn't, on
-  generated rounds and on each side of every limit.
+  generated rounds and on each side of every limit. That includes the limit on turns and plays in a
+  round where she's hit.
 - **Flights** are compared with a step-by-step simulation of the forces, and stay between the tee and
   their reach. For every count of petals, a ball is back on its tee after that many passes and no
   sooner. The drawn cuts are within 0.12 mm of the flights.
 - **What drops out, and from how many sheets,** is compared with a flood fill, on generated cuts that
   overlap and meet, and with a search for loops, on generated rounds that are played to the end,
-  putted out or frozen.
+  putted out or frozen. Both go by the drawn cuts, and not the true flights. So where two flights only
+  just meet, a shape that they enclose can stay in the paper (see REVIEWS.md).
 - **The SVG** is read back by a small viewer in the tests. It has every hole and cut, and the colour
   at a place is that of the first sheet that's left there.
 - **The figures.** A closer shave has a longer curl. In a frozen picture, each ball is drawn where it
