@@ -104,3 +104,66 @@ These are gaps that README.md or NOTES.md names.
   `remember the aim and swing: aim right 30, wait for a gap, swing, that's it, play the aim and swing`
   learns a routine called "aim", and plays 3 misses where 1 was meant. The alternative is to refuse a
   `remember` that ends at `and` or `then`.
+
+## 2027-01-07: third independent review
+
+This looked where the second didn't. The code is the same, so that review's bugs still stand.
+
+### What was tried
+- The holes of finished pictures, against the true flights. Of about 166,000 shots and rings of up to
+  60 petals whose tips loop, sums picked out the 234 where neighbouring petals almost touch or barely
+  cross. Those were played, and 19 were wrong, which are bugs 1 and 2. Flowers that several balls cut
+  a part of each before `putt out` kept their holes at every aim tried.
+- About 700 dense rounds that wait for a gap before every swing, timed.
+- Every printable character in a title, read back by an XML parser. Rounds of a million phrases, or of
+  200,000 routines, and names that resemble other phrases.
+- `-o` to a named pipe, a dangling link, a name that isn't UTF-8, and a file that can't grow, which
+  kept its old picture. The examples in Chromium, as images and pasted into one page.
+- No input made the program panic.
+
+### Bugs, worst first
+Bugs 1 and 2 are rare, but plain to see, and the exit code is 0. In both, every figure closes.
+
+1. **One shot can draw a lopsided flower.**
+
+       hook it 116 for 17 petals, give it 357, swing
+
+   The flight is the same at each of its 17 petals, and each petal crosses its neighbours by
+   0.025 mm. So by rules 1 and 4, all 17 shapes between them should drop out. Only 6 do, and 11 stay,
+   of about 2,600 mm² each. With `aim at 1`, 9 stay, and with `aim at 5`, 14. No whole aim is right,
+   and `swing a ring of 17` has the same fault.
+
+   Paper that isn't enclosed can drop out too. In `hook it 138, give it 190, swing`, the petals are
+   0.005 mm apart, so all 60 shapes between them should stay. But 24 drop out.
+
+   This is akin to the second review's first bug, but it needs no second ball, `putt out` or hit.
+   README.md only warns of a shape that stays.
+2. **A finished ring can be lopsided.**
+
+       hook it 90, give it 352, swing a ring of 44
+
+   README.md says that "a ring is always symmetric in a finished picture", so the 44 shapes between
+   the petals should all drop out, or all stay. But 36 drop out, and 8 stay as dark spikes of about
+   1,300 mm² each, unevenly spaced. At 351 they all stay, and at 353 they all drop out.
+   `hook it 77 for 7 petals, give it 441, swing a ring of 42` keeps 7 of its 42.
+
+   This isn't bug 1, since these holes do agree with the flights from the aims that were played. Nor
+   does rule 9 catch it, since it allows the cuts 0.1 mm, and says nothing of the holes.
+3. **A thousand misses can take a minute.** This one is small.
+
+       give it 480, 500 times:
+         hook it 112 for 9 petals, wait for a gap, swing
+         hook it for 1 petal, wait for a gap, swing
+       that's it
+
+   README.md says that "a thousand misses take a few seconds". This took 61 s on an idle machine,
+   with nothing printed until the end. Most dense rounds took under 15 s.
+
+### For the owner to decide
+- **`-o` overwrites a round that was changed on its way down a pipe.**
+  `(cat x.round; echo 'wait 90, putt out') | missing -o x.round` replaces the round with its picture,
+  and exits with 0. So does `missing -o x.round < /dev/null`, with blank paper. NOTES.md only protects
+  an exact copy. The alternative is to refuse to replace a file that's neither empty nor an SVG.
+- **Two pictures in one web page spoil each other.** Paste the SVG of first-petals and then of moth
+  into a page, and the moth's tracery is cut to the shape of the flower. Each is right as an `<img>`.
+  The alternative is for each picture to have ids of its own.
