@@ -246,3 +246,16 @@ test "any ring within the limits has the same cuts when it's turned, and retrace
   if shots.size * bend.petals > 10_000 { return }
   expect_ring(shots.map(shot => cut_path(shot, 360 * 6000)), folds)
 }
+
+fn clockwise(place: Vec2<F64>, radians: F64) -> Vec2<F64> {
+  place.rotate(vec2(radians.cos(), radians.sin()))
+}
+
+test "a leaf between two flights that meet at a tip drops out at every aim" {
+  shots = "hook it 30, swing, slice it for 7 petals, swing"
+  ending = each("wait 90, putt out", "wait 63, aim right 270, swing")
+  for aim in 0..360 {
+    leaf = clockwise(vec2(120.0, -200.0), F64(aim).to_radians())
+    expect (aim, depth_at(layers_of("aim at {aim}, {shots}, {ending}"), leaf.x, leaf.y)) == (aim, 1)
+  }
+}
