@@ -10,12 +10,14 @@ pub data Cut { path: List<Point>, depth: Int }
 
 type Stretch { from: Vec2<F64>, to: Vec2<F64>, depth: Int }
 
-// Where two stretches meet, on the sheets that both cut.
-type Joint { first: Size, second: Size, place: Vec2<F64>, depth: Int }
+// Where two stretches meet, on the sheets that both cut. The way between them leaves the first at
+// `from` and joins the second at `to`, which are the same unless there's a gap.
+type Joint { first: Size, second: Size, from: Vec2<F64>, to: Vec2<F64>, depth: Int }
 
 pub type Enclosure { stretches: List<Stretch>, joints: List<Joint> }
 
-pub fn Enclosure.new(cuts: [Cut]) -> Enclosure {
+// Cuts also meet across any gap that's narrower than `within`.
+pub fn Enclosure.new(cuts: [Cut], within: F64 = 0.0) -> Enclosure {
   var stretches = List<Stretch>(), joints = List<Joint>()
   for cut in cuts {
     points = cut.path.map(point => vec2(F64(point.x), F64(point.y)))
@@ -28,15 +30,42 @@ pub fn Enclosure.new(cuts: [Cut]) -> Enclosure {
   for first, one in stretches {
     for second in first + 1..stretches.size {
       other = stretches[second]
-      if min(other.from.x, other.to.x) > max(one.from.x, one.to.x) { break }
+      if min(other.from.x, other.to.x) > max(one.from.x, one.to.x) + within { break }
+      if is_well_above(one, other, within) or is_well_above(other, one, within) { continue }
+      depth = min(one.depth, other.depth)
       if meeting(one, other) is some(place) {
-        joints.push(Joint { first, second, place, depth: min(one.depth, other.depth) })
+        joints.push(Joint { first, second, from: place, to: place, depth })
+        continue
+      }
+
+      for (from, to) in gaps(one, other) {
+        if (to - from).length() < within { joints.push(Joint { first, second, from, to, depth }) }
       }
     }
   }
 
   joints.sort_by(joint => -joint.depth)
   Enclosure { stretches, joints }
+}
+
+fn is_well_above(one: Stretch, other: Stretch, margin: F64) -> Bool {
+  max(one.from.y, one.to.y) + margin < min(other.from.y, other.to.y)
+}
+
+// The shortest way between two stretches that don't meet is one of these.
+fn gaps(one: Stretch, other: Stretch) -> [(Vec2<F64>, Vec2<F64>); 4] {
+  [
+    (one.from, nearest(other.from, other.to, one.from)),
+    (one.to, nearest(other.from, other.to, one.to)),
+    (nearest(one.from, one.to, other.from), other.from),
+    (nearest(one.from, one.to, other.to), other.to),
+  ]
+}
+
+// The place between `from` and `to` that's nearest to `place`.
+fn nearest(from: Vec2<F64>, to: Vec2<F64>, place: Vec2<F64>) -> Vec2<F64> {
+  along = to - from
+  from + along * ((place - from).dot(along) / max(along.length_squared(), 1.0)).clamp(0.0, 1.0)
 }
 
 // The products here are whole numbers that a float holds exactly.
@@ -58,8 +87,9 @@ pub fn Enclosure.depth_at(self, place: Vec2<F64>) -> Int {
   for joint in @joints {
     (first, is_first_odd) = root(edit parents, joint.first)
     (second, is_second_odd) = root(edit parents, joint.second)
-    is_joint_odd = passes_east(@stretches[joint.first].from, joint.place, place)
-      != passes_east(@stretches[joint.second].from, joint.place, place)
+    is_way_odd = passes_east(@stretches[joint.first].from, joint.from, place)
+      != passes_east(@stretches[joint.second].from, joint.to, place)
+    is_joint_odd = is_way_odd != passes_east(joint.from, joint.to, place)
     is_odd = is_joint_odd != (is_first_odd != is_second_odd)
     if first != second { parents[first] = (second, is_odd) } else if is_odd { return joint.depth }
   }
@@ -88,19 +118,15 @@ fn passes_east(from: Vec2<F64>, to: Vec2<F64>, place: Vec2<F64>) -> Bool {
 // Where cuts cross, which is where the smallest pockets are.
 pub fn Enclosure.crossings(self) -> List<Vec2<F64>> {
   @joints
-    .filter(
-      joint => not [@stretches[joint.first].from, @stretches[joint.first].to].has(joint.place)
-    )
-    .map(joint => joint.place)
+    .filter(joint => not [@stretches[joint.first].from, @stretches[joint.first].to].has(joint.from))
+    .map(joint => joint.from)
 }
 
 // A hole's corners are rounded to the grid, so this close to a cut, either answer is right.
-pub fn Enclosure.is_on_a_cut(self, place: Vec2<F64>) -> Bool {
-  @stretches.any(stretch => {
-    (along, apart) = (stretch.to - stretch.from, place - stretch.from)
-    part = (apart.dot(along) / max(along.length_squared(), 1.0)).clamp(0.0, 1.0)
-    (apart - along * part).length() < 1.0
-  })
+pub fn Enclosure.is_on_a_cut(self, place: Vec2<F64>) -> Bool { @is_near_a_cut(place, 1.0) }
+
+pub fn Enclosure.is_near_a_cut(self, place: Vec2<F64>, margin: F64) -> Bool {
+  @stretches.any(stretch => (nearest(stretch.from, stretch.to, place) - place).length() < margin)
 }
 
 test "three open cuts enclose a triangle, as deep as the shallowest" {
@@ -113,4 +139,11 @@ test "three open cuts enclose a triangle, as deep as the shallowest" {
   expect Enclosure(cuts).depth_at(vec2(2.5, 2.5)) == 3
   expect Enclosure(cuts).depth_at(vec2(-1.5, 2.5)) == 0
   expect Enclosure(cuts[..2]).depth_at(vec2(2.5, 2.5)) == 0
+}
+
+test "a cut that almost closes encloses its shape, if the gap is narrow enough" {
+  path = [(0, 0), (20, 0), (10, 20), (10, 3)].map(((x, y)) => Point { x, y })
+  expect Enclosure([Cut { path, depth: 2 }], within: 3.1).depth_at(vec2(12.5, 1.5)) == 2
+  expect Enclosure([Cut { path, depth: 2 }], within: 3.1).depth_at(vec2(8.5, 1.5)) == 0
+  expect Enclosure([Cut { path, depth: 2 }], within: 2.9).depth_at(vec2(12.5, 1.5)) == 0
 }

@@ -59,8 +59,26 @@ pub fn frozen(seed: u64) -> Text {
   "{swings}\nkeep it straight, aim at {decimal(skim + 11_400)}, wait {decimal(wait)}, swing\n"
 }
 
+// Two or three shots whose flights touch, at the tip of their first petal or at the tee, or pass
+// very close to each other there. She putts out while most of them are still open.
+pub fn grazing(seed: u64) -> Text {
+  var rng = random.new(seed), source = ""
+  (bearing, reach, is_at_the_tee) = (rng.below(36_000), rng.between(130, 480), rng.chance(0.3))
+  for _ in 0..rng.between(2, 3) {
+    (degrees, petals) = (rng.between(-179, 180), rng.between(1, 14))
+    bend = flight.Bend.nearest(degrees, petals)
+    aim = if is_at_the_tee { flight.turned(bearing, bend.laps, 2 * petals) } else { bearing }
+    source.add("take the {club_name(rng.between(1, 3))}, aim at {decimal(aim + rng.below(2))}, ")
+    source.add("{if degrees < 0 { "hook" } else { "slice" }} it {degrees.abs()} ")
+    source.add("for {petals} petals, give it {reach}, wait for a gap, swing\n")
+  }
+
+  "{source}wait {decimal(rng.between(5000, 12_000))}, putt out\n"
+}
+
 test "the samples end as they say" (seed: u64) {
   expect played(finished(seed)).hit is none
   expect played(putted_out(seed)).hit is none
+  expect played(grazing(seed)).hit is none
   expect played(frozen(seed)).hit is not none
 }

@@ -5,6 +5,7 @@ import ./caddie
 import ./enclosure { Cut, Enclosure }
 import ./flight { Bearing, Bend, Count }
 import ./ring
+import ./round { Ball }
 import ./samples
 import ./script
 
@@ -194,6 +195,37 @@ test "what drops out of a frozen round is just what its cuts enclose" (seed: u64
 
 test "what drops out when she putts out is just what the cuts enclose" (seed: u64) {
   expect_only_enclosed_places_drop(samples.putted_out(seed), seed)
+}
+
+// Where a ball has been, every tenth of a second. That's within 0.012 mm of its flight.
+fn flight_of(ball: Ball, clock: Ticks) -> Cut {
+  end = min(clock - ball.struck_at, ball.swing.shot.petals() * 6000)
+  path = List.filled_by(end.ceil_div(10) + 1, at => point_at(ball.swing.shot, min(at * 10, end)))
+  Cut { path, depth: ball.swing.depth }
+}
+
+// This goes by the flights, and knows nothing of how they're drawn.
+fn expect_what_flights_enclose_drops(source: Str, seed: u64) {
+  played = samples.played(source)
+  (stack, flights) = (layers(played), played.balls.map(ball => flight_of(ball, played.clock)))
+  (touching, within_1_mm) = (Enclosure(flights, within: 2.5), Enclosure(flights, within: 100.0))
+  var rng = random.new(seed)
+  for _ in 0..60 {
+    place =
+      clockwise(vec2(F64(rng.below(played.balls[0].swing.shot.reach)), 0.0), rng.float() * tau)
+    if touching.is_near_a_cut(place * 100.0, 50.0) { continue }
+    depth = depth_at(stack, place.x, place.y)
+    expect touching.depth_at(place * 100.0) <= depth
+    expect depth <= within_1_mm.depth_at(place * 100.0)
+  }
+}
+
+test "what flights enclose drops out, however lightly they touch, and what's held by 1 mm stays" (
+  seed: u64,
+) {
+  set_time_limit(120s)
+
+  expect_what_flights_enclose_drops(samples.grazing(seed), seed)
 }
 
 // A pass is 120 segments, with the tip of its petal half way along.
