@@ -291,3 +291,40 @@ test "a leaf between two flights that meet at a tip drops out at every aim" {
     expect (aim, depth_at(layers_of("aim at {aim}, {shots}, {ending}"), leaf.x, leaf.y)) == (aim, 1)
   }
 }
+
+// Where a ball is on its way out, every fifth of a second, turned so that its petal points east.
+fn way_out(shot: Shot) -> List<Vec2<F64>> {
+  tip = shot.position(3000)
+  List.filled_by(151, at => shot.position(at * 20).rotate(vec2(tip.x, -tip.y) / tip.length()))
+}
+
+// Where a petal's tip loops, there's a shape between its waist and the next one's. This says
+// whether each of those has dropped out, in a round that's one flower or one ring.
+fn dropped_between_petals(source: Str) -> List<Bool> {
+  played = samples.played(source)
+  (stack, shot) = (layers(played), played.balls[0].swing.shot)
+  petals = played.balls.size * shot.petals()
+  waist = way_out(shot).first_where(place => place.y > 0.0) else panic("the petal has a loop")
+  under_tip = shot.position(3000) / F64(shot.reach) * waist.x
+  List.filled_by(petals, at => {
+    place = clockwise(under_tip, tau * (F64(at) + 0.5) / F64(petals))
+    depth_at(stack, place.x, place.y) == 1
+  })
+}
+
+test "a flower whose petals barely cross, or almost touch, loses every shape between them" {
+  (shot, petals) =
+    each(("hook it 116 for 17 petals, give it 357", 17), ("hook it 138, give it 190", 60))
+  source = "aim at {each(0, 1, 5)}, {shot}, swing"
+  expect dropped_between_petals(source) == List.filled(petals, true)
+}
+
+test "a ring loses all of its spikes, or none" {
+  (shot, folds, is_lost) = each(
+    ("hook it 90, give it 345", 44, false),
+    ("hook it 90, give it 352", 44, true),
+    ("hook it 90, give it 353", 44, true),
+    ("hook it 77 for 7 petals, give it 441", 42, true),
+  )
+  expect dropped_between_petals("{shot}, swing a ring of {folds}") == List.filled(folds, is_lost)
+}
