@@ -328,3 +328,55 @@ test "a ring loses all of its spikes, or none" {
   )
   expect dropped_between_petals("{shot}, swing a ring of {folds}") == List.filled(folds, is_lost)
 }
+
+// The narrowest gap between the loops of two neighbours, when there are this many petals in all.
+// It's negative if they cross.
+fn gap_between_loops(shot: Shot, petals: Int) -> F64 {
+  half_way = clockwise(vec2(1.0, 0.0), tau / F64(2 * petals))
+  gaps = way_out(shot).filter(place => place.y > 0.0).map(place => 2.0 * place.cross(half_way))
+  gaps.min_by(gap => gap) else F64.infinity()
+}
+
+// Draws a bend and a ring, and plays it at each length from where its petals are well apart to
+// where they cross. So wherever the limit for meeting is, this tries both sides of it.
+fn expect_even_as_petals_meet(edit rng: random.Rng, petal_counts: [Int], fold_counts: [Int]) {
+  loop {
+    (hook, folds) = (rng.between(50, 150), fold_counts[rng.below(fold_counts.size)])
+    bend = Bend.nearest(-hook, petal_counts[rng.below(petal_counts.size)])
+    petals = folds * bend.petals / folds.gcd(bend.petals)
+    if petals > 70 { continue }
+
+    shots = List.filled_by(351, at => Shot { aim: 0, bend, reach: 130 + at })
+    first = shots.partition_point(shot => gap_between_loops(shot, petals) > 1.3)
+    end = shots.partition_point(shot => gap_between_loops(shot, petals) > -0.3)
+    if end <= first { continue }
+
+    for shot in shots[first..end] {
+      dropped = dropped_between_petals(
+        "aim at {rng.below(360)}.{rng.below(10)}, hook it {hook} for {bend.petals} petals, "
+          + "give it {shot.reach}, swing a ring of {folds}"
+      )
+      expect dropped == List.filled(petals, dropped[0])
+
+      gap = gap_between_loops(shot, petals)
+      if gap <= 0.0 { expect dropped[0] }
+      if gap > 1.0 { expect not dropped[0] }
+    }
+
+    return
+  }
+}
+
+test "any flower loses the same shapes at every petal, however near they are" (seed: u64) {
+  set_time_limit(120s)
+
+  var rng = random.new(seed)
+  expect_even_as_petals_meet(edit rng, List.filled_by(56, at => 5 + at), [1])
+}
+
+test "any ring loses the same shapes at every petal, however near they are" (seed: u64) {
+  set_time_limit(120s)
+
+  var rng = random.new(seed)
+  expect_even_as_petals_meet(edit rng, [3, 4, 5, 6, 7, 11], List.filled_by(69, at => 2 + at))
+}
