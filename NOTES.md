@@ -12,7 +12,8 @@
 2. Every miss stays in orbit: it never lands, never leaves the paper, and keeps going round her.
 3. If a ball touches her at any hundredth of a swing, from first to last, the picture freezes there
    and names the line that launched that ball. A round that finishes is one in which nothing hit her.
-4. Whatever the cuts enclose drops out, and nothing else does. The club decides how many sheets.
+4. Every shape that the flights enclose drops out, and paper that's held by a strip wider than 1 mm
+   stays. The club decides how many sheets.
 5. The closest shave is the closest that any ball came to her while she was on her feet.
 6. When the caddie says that there's a gap, no ball touches her at any hundredth of that swing.
 7. The same program always draws the same picture.
@@ -68,6 +69,8 @@
 - `call it`, `papers` and `remember` are phrases, so they can't follow `putt out`. Soothing words can.
   `putt out 1 times` is a repeat, and so a mistake. Of two `putt out`s, the first is the mistake.
 - A cut that encloses nothing is drawn as a slit.
+- Where two cuts count as meeting, the gap is cut through at its narrowest, in the sheets that both
+  cut. The paper between two cuts that cross still comes to a point.
 - A `”` that closes nothing is part of a word, like any other letter. The no-break space is U+00A0,
   and not the narrow one.
 - A routine's name can't end in "times". Capitals don't matter in it, in any alphabet, but accents do.

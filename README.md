@@ -135,6 +135,10 @@ any other count, such as 7, ask for it by number.
 out of it, whether one ball enclosed it or several did. A ball also scores the first sheet that it
 doesn't cut, which leaves the fine tracery. Where shapes overlap, the deeper club decides.
 
+**Cuts that pass within 0.5 mm count as meeting,** so a strip that narrow holds nothing. A cut is
+drawn in short straight lines, which are only close to the flight. Even so, flights that touch or
+cross always meet, and paper that's held by a strip wider than 1 mm always stays.
+
 **The golfer** is below every orbit while she crouches. A swing puts her on her feet, in their way.
 If a ball touches her, everything stops, and the scorecard names the line that launched it.
 Otherwise she lines up the last putt until every figure has closed, unless she's told to putt out. The

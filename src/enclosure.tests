@@ -48,6 +48,9 @@ pub fn Enclosure.new(cuts: [Cut], within: F64 = 0.0) -> Enclosure {
   Enclosure { stretches, joints }
 }
 
+// The most that may drop out: a gap of half a millimetre can be drawn a tenth wider.
+pub fn Enclosure.generous(cuts: [Cut]) -> Enclosure { Enclosure(cuts, within: 60.0) }
+
 fn is_well_above(one: Stretch, other: Stretch, margin: F64) -> Bool {
   max(one.from.y, one.to.y) + margin < min(other.from.y, other.to.y)
 }
@@ -122,8 +125,13 @@ pub fn Enclosure.crossings(self) -> List<Vec2<F64>> {
     .map(joint => joint.from)
 }
 
-// A hole's corners are rounded to the grid, so this close to a cut, either answer is right.
-pub fn Enclosure.is_on_a_cut(self, place: Vec2<F64>) -> Bool { @is_near_a_cut(place, 1.0) }
+// A hole's corners are rounded to the grid, so this close to a cut, either answer is right. A cut
+// through a gap has its end rounded too.
+pub fn Enclosure.is_on_a_cut(self, place: Vec2<F64>) -> Bool {
+  @is_near_a_cut(place, 1.0) or @joints.any(joint => {
+    joint.from != joint.to and (nearest(joint.from, joint.to, place) - place).length() < 3.0
+  })
+}
 
 pub fn Enclosure.is_near_a_cut(self, place: Vec2<F64>, margin: F64) -> Bool {
   @stretches.any(stretch => (nearest(stretch.from, stretch.to, place) - place).length() < margin)

@@ -13,6 +13,11 @@ pub data Corner { x: i128, y: i128, scale: i128 } where scale > 0
 
 pub fn Point.corner(self) -> Corner { Corner { x: @x, y: @y, scale: 1 } }
 
+// Whether it's within `slack` of `other`, both across and down.
+pub fn Point.is_near(self, other: Point, slack: Int) -> Bool {
+  (@x - other.x).abs() <= slack and (@y - other.y).abs() <= slack
+}
+
 pub fn Corner.is_at(self, point: Point) -> Bool {
   @x == point.x * @scale and @y == point.y * @scale
 }
@@ -28,7 +33,7 @@ fn nearest(value: i128, scale: i128) -> i128 {
 fn Segment.dx(self) -> Int { @to.x - @from.x }
 fn Segment.dy(self) -> Int { @to.y - @from.y }
 fn Segment.cross(self, other: Segment) -> Int { @dx() * other.dy() - @dy() * other.dx() }
-fn Segment.dot(self, other: Segment) -> Int { @dx() * other.dx() + @dy() * other.dy() }
+pub fn Segment.dot(self, other: Segment) -> Int { @dx() * other.dx() + @dy() * other.dy() }
 
 pub fn Segment.reversed(self) -> Segment { Segment { from: @to, to: @from } }
 
@@ -54,6 +59,35 @@ pub fn Segment.has(self, corner: Corner) -> Bool {
 // A quick test, which is only false if one segment is wholly to one side of the other's line.
 pub fn Segment.may_touch(self, other: Segment) -> Bool {
   not @has_to_one_side(other) and not other.has_to_one_side(self)
+}
+
+pub fn Segment.touches(self, other: Segment) -> Bool {
+  if not @may_touch(other) { return false }
+
+  // Two that are on one line still have to overlap.
+  @cross(other) != 0
+    or @has(other.from.corner())
+    or @has(other.to.corner())
+    or other.has(@from.corner())
+}
+
+// The shortest way from `start` to this segment, give or take a step of the grid. It ends on the
+// grid, on the segment or just beyond it.
+pub fn Segment.bridge_from(self, start: Point) -> Segment {
+  require @from != @to, not @has(start.corner())
+
+  whole = @dot(self)
+  part = @dot(Segment { from: @from, to: start }).clamp(0, whole)
+  (x, y) = (@dx() * part, @dy() * part)
+  for across in [x.floor_div(whole), x.ceil_div(whole)] {
+    for down in [y.floor_div(whole), y.ceil_div(whole)] {
+      bridge = Segment { from: start, to: Point { x: @from.x + across, y: @from.y + down } }
+      if bridge.to != start and @touches(bridge) { return bridge }
+    }
+  }
+
+  // They all slipped past an end.
+  Segment { from: start, to: if 2 * part < whole { @from } else { @to } }
 }
 
 fn Segment.has_to_one_side(self, other: Segment) -> Bool {

@@ -1,3 +1,5 @@
+import vectors { vec2 }
+
 fn segment(x1: Coordinate, y1: Coordinate, x2: Coordinate, y2: Coordinate) -> Segment {
   Segment { from: Point { x: x1, y: y1 }, to: Point { x: x2, y: y2 } }
 }
@@ -27,5 +29,32 @@ test "ways out are ordered from a sharp left turn to turning back" {
   )
   for i, first in ways {
     for j, second in ways { expect eastward.is_further_left(first, second) == (i < j) }
+  }
+}
+
+// On a grid this small, segments often overlap, share an end or just miss one.
+type Near = Int where -8 <= it <= 8
+
+expect segment(0, 0, 4, 0).touches(segment(4, 0, 6, 0))
+expect segment(1, 0, 2, 0).touches(segment(0, 0, 6, 0))
+expect not segment(0, 0, 4, 0).touches(segment(5, 0, 6, 0))
+expect not segment(0, 0, 4, 0).touches(segment(2, 1, 2, 5))
+
+test "a bridge reaches its segment, and is hardly longer than it has to be" (x: Near, y: Near) {
+  other = segment(0, 0, x, y)
+  if other.from == other.to { return }
+  for across in -12..=12 {
+    for down in -12..=12 {
+      start = Point { x: across, y: down }
+      if other.has(start.corner()) { continue }
+      bridge = other.bridge_from(start)
+      expect bridge.from == start and bridge.touches(other)
+
+      for part in 0..=10 {
+        place = vec2(F64(x * part), F64(y * part)) / 10.0
+        expect F64(bridge.dot(bridge)).sqrt()
+          < (place - vec2(F64(across), F64(down))).length() + 3.0
+      }
+    }
   }
 }

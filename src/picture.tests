@@ -99,14 +99,19 @@ fn expect_shows_the_stack(source: Str, seed: u64) {
     for path in layer.scores { cuts.push(Cut { path, depth }) }
   }
 
-  model = Enclosure(cuts)
+  (model, generous) = (Enclosure(cuts), Enclosure.generous(cuts))
   var rng = random.new(seed)
   for _ in 0..40 {
     // Within 190 mm of the centre, the golfer and her club may be in front.
     angle = rng.float() * 6.28
     place = vec2(angle.cos(), angle.sin()) * (190.0 + rng.float() * 309.0)
-    if model.is_on_a_cut(place * 100.0) { continue }
     missing = model.depth_at(place * 100.0)
+
+    // The tests of the stack and of meetings cover the places that are behind a narrow gap.
+    if generous.is_on_a_cut(place * 100.0) or generous.depth_at(place * 100.0) != missing {
+      continue
+    }
+
     is_under_a_ball = played.hit is not none
       and drawing.shapes.any(shape => shape.ids.has("orbiting") and shape.covers(place))
     expect drawing.colour_at(place) == if is_under_a_ball { "#fff" } else { colours[missing].hex() }

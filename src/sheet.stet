@@ -7,7 +7,17 @@ import ./geometry { Corner, Point, Segment }
 // The side of a square in the index of segments. It only affects speed.
 const cell_size = 512
 
-type Piece { segment: Segment, cut: Size }
+// Cuts are numbered as they're made. `at` is where a piece ends in its cut's path, and a branch has
+// none.
+type Piece { segment: Segment, cut: Size, at: Size? }
+
+// A piece of a cut, by the places of its ends in the cut's path.
+pub data Span { cut: Size, from: Size, to: Size }
+
+pub data Holes {
+  outlines: List<List<Point>> = [],
+  edges: Set<Segment> = Set(),  // the pieces that the outlines follow, with the paper on their left
+}
 
 pub type Sheet {
   leftmost: List<Point> = [],  // of each cut
@@ -26,17 +36,31 @@ pub fn Sheet.cut(edit self, path: [Point]) {
   for at in 1..path.size {
     segment = Segment { from: path[at - 1], to: path[at] }
     if segment.from == segment.to { continue }
-    for_each_cell(segment, cell => @cells.get_or_insert(cell, []).push(@pieces.size))
-    @pieces.push(Piece { segment, cut: @leftmost.size })
+    @add(Piece { segment, cut: @leftmost.size, at })
   }
 
   @leftmost.push(path.min_by(point => (point.x, point.y)) else panic("the path isn't empty"))
 }
 
+// Adds a segment that starts on a cut, and counts as part of it.
+pub fn Sheet.branch(edit self, cut: Size, segment: Segment) {
+  require segment.from != segment.to
+
+  @add(Piece { segment, cut, at: none })
+  if (segment.to.x, segment.to.y) < (@leftmost[cut].x, @leftmost[cut].y) {
+    @leftmost[cut] = segment.to
+  }
+}
+
+fn Sheet.add(edit self, piece: Piece) {
+  for_each_cell(piece.segment, 0, cell => @cells.get_or_insert(cell, []).push(@pieces.size))
+  @pieces.push(piece)
+}
+
 // The outline of each hole, clockwise. Holes don't touch, and none is inside another. Where a cut
 // encloses nothing, the outline runs out along it and back, as a slit.
-pub fn Sheet.holes(self) -> List<List<Point>> {
-  var outlines = List<List<Point>>(), is_done = List.filled(@leftmost.size, false)
+pub fn Sheet.holes(self) -> Holes {
+  var holes = Holes {}, is_done = List.filled(@leftmost.size, false)
 
   // Going from left to right means that each walk starts outside everything that's left.
   order = List
@@ -46,10 +70,30 @@ pub fn Sheet.holes(self) -> List<List<Point>> {
     if is_done[first] { continue }
     legs = @walk_round(@leftmost[first], edit is_done)
     for cut, point in @leftmost { is_done[cut] = is_done[cut] or encloses(legs, point) }
-    outlines.push(legs.map(leg => leg.start.nearest_point()))
+    holes.outlines.push(legs.map(leg => leg.start.nearest_point()))
+    for leg in legs { holes.edges.add(leg.segment) }
   }
 
-  outlines
+  holes
+}
+
+// The pieces of cuts whose ends are within `slack` of the segment's, heading its way. One may be
+// listed more than once.
+pub fn Sheet.spans_beside(self, segment: Segment, slack: Int) -> List<Span> {
+  var spans = List<Span>()
+  @for_each_piece(Segment { from: segment.from, to: segment.from }, slack, piece => {
+    (from, to, cut) = (piece.segment.from, piece.segment.to, piece.cut)
+    at = piece.at else return
+    if piece.segment.dot(segment) > 0 {
+      if from.is_near(segment.from, slack) and to.is_near(segment.to, slack) {
+        spans.push(Span { cut, from: at - 1, to: at })
+      }
+    } else if to.is_near(segment.from, slack) and from.is_near(segment.to, slack) {
+      spans.push(Span { cut, from: at, to: at - 1 })
+    }
+  })
+
+  spans
 }
 
 // Walks round the cuts whose leftmost point is `start`, and marks each cut that it meets.
@@ -70,24 +114,33 @@ fn Sheet.walk_round(self, start: Point, edit is_met: [Bool]) -> List<Leg> {
 // Includes every piece that touches `segment`, perhaps more than once.
 fn Sheet.pieces_near(self, segment: Segment) -> List<Piece> {
   var near = List<Piece>()
-  for_each_cell(segment, cell => {
-    if @cells.get(cell) is some(indexes) {
-      for index in indexes {
-        piece = @pieces[index]
-        if piece.segment.may_touch(segment) { near.push(piece) }
-      }
-    }
+  @for_each_piece(segment, 0, piece => {
+    if piece.segment.may_touch(segment) { near.push(piece) }
   })
 
   near
 }
 
-fn for_each_cell(segment: Segment, visit: fn((Int, Int))) {
-  (from, to) = (segment.from, segment.to)
-  for x in min(from.x, to.x).floor_div(cell_size)..=max(from.x, to.x).floor_div(cell_size) {
-    for y in min(from.y, to.y).floor_div(cell_size)..=max(from.y, to.y).floor_div(cell_size) {
-      visit((x, y))
+// Visits every piece that's within `margin` of `segment`, and some that aren't.
+fn Sheet.for_each_piece(self, segment: Segment, margin: Int, visit: fn(Piece)) {
+  for_each_cell(segment, margin, cell => {
+    if @cells.get(cell) is some(indexes) {
+      for index in indexes { visit(@pieces[index]) }
     }
+  })
+}
+
+pub fn cell_of(point: Point) -> (Int, Int) {
+  (point.x.floor_div(cell_size), point.y.floor_div(cell_size))
+}
+
+// Visits every cell that's within `margin` of `segment`, and some that aren't.
+pub fn for_each_cell(segment: Segment, margin: Int, visit: fn((Int, Int))) {
+  (from, to) = (segment.from, segment.to)
+  (left, right) = (min(from.x, to.x) - margin, max(from.x, to.x) + margin)
+  (top, bottom) = (min(from.y, to.y) - margin, max(from.y, to.y) + margin)
+  for x in left.floor_div(cell_size)..=right.floor_div(cell_size) {
+    for y in top.floor_div(cell_size)..=bottom.floor_div(cell_size) { visit((x, y)) }
   }
 }
 

@@ -1,7 +1,7 @@
 fn holes_of(paths: [List<(Int, Int)>]) -> List<List<(Int, Int)>> {
   var sheet = Sheet.new()
   for path in paths { sheet.cut(path.map(((x, y)) => Point { x, y })) }
-  sheet.holes().map(hole => hole.map(point => (Int(point.x), Int(point.y))))
+  sheet.holes().outlines.map(hole => hole.map(point => (Int(point.x), Int(point.y))))
 }
 
 fn square(low: Int, high: Int) -> List<(Int, Int)> {

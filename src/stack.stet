@@ -1,8 +1,8 @@
 // The stack of paper, and what a round has done to it.
 import ./flight { Shot, Ticks, pass_ticks }
 import ./geometry { Point }
-import ./round { Round }
-import ./sheet { Sheet }
+import ./meeting { Mark, Paper }
+import ./round { Round, Swing }
 
 // One more than the deepest club cuts, so there's always a sheet left to show.
 pub const sheet_count = 11
@@ -39,7 +39,7 @@ pub fn layers(played: Round) -> List<Layer> {
   claim every sheets_above, layer in result { are_cuts_of(layer.scores, played, sheets_above) }
 
   // A sheet has every cut that the one below it has, so we work upwards and keep adding to one.
-  var from_bottom = List<Layer>(), paper = Sheet.new()
+  var from_bottom = List<Layer>(), paper = Paper.new()
   for sheets_above in reverse 0..sheet_count {
     invariant from_bottom.size == sheet_count - sheets_above
     invariant every at, layer in from_bottom {
@@ -51,10 +51,12 @@ pub fn layers(played: Round) -> List<Layer> {
       else => paper.holes()
     }
 
-    scores = played.balls
-      .filter(ball => ball.swing.depth == sheets_above)
-      .map(ball => cut_path(ball.swing.shot, played.clock - ball.struck_at))
-    for path in scores { paper.cut(path) }
+    balls = played.balls.filter(ball => ball.swing.depth == sheets_above)
+    scores = balls.map(ball => cut_path(ball.swing.shot, played.clock - ball.struck_at))
+    for at, ball in balls {
+      paper.cut(marks(scores[at], ball.swing, played.clock - ball.struck_at))
+    }
+
     from_bottom.push(Layer { holes, scores })
   }
 
@@ -69,6 +71,14 @@ fn cut_path(shot: Shot, flown: Ticks) -> List<Point> {
   for age in 0..end by ticks_per_segment { path.push(point_at(shot, age)) }
   path.push(point_at(shot, end))
   path
+}
+
+// Pairs each point of a swing's cut with where it would be if nothing were rounded.
+fn marks(path: [Point], swing: Swing, flown: Ticks) -> List<Mark> {
+  List.filled_by(path.size, at => Mark {
+    point: path[at],
+    exact: swing.shot.position(min(at * ticks_per_segment, flown)) * 100.0,
+  })
 }
 
 fn point_at(shot: Shot, age: Ticks) -> Point {

@@ -111,8 +111,10 @@ test "putting out after every figure has closed changes no cut" {
   expect layers_of("swing, wait {each("120", "300.25")}, putt out") == layers_of("swing")
 }
 
-test "a figure that's a hundredth of a second from closing doesn't drop out" {
-  expect depth_at(layers_of("swing, wait 119.99, putt out"), 0.0, -300.0) == 0
+// The ball is going at 0.21 mm a hundredth.
+test "a figure drops out once it's within half a millimetre of closing, and no sooner" {
+  expect depth_at(layers_of("swing, wait 119.97, putt out"), 0.0, -300.0) == 0
+  expect depth_at(layers_of("swing, wait 119.98, putt out"), 0.0, -300.0) == 1
 }
 
 test "a ball that's struck as she putts out cuts nothing" {
@@ -169,15 +171,16 @@ fn expect_only_enclosed_places_drop(source: Str, seed: u64) {
     for path in layer.scores { cuts.push(Cut { path, depth }) }
   }
 
-  model = Enclosure(cuts)
+  (model, generous) = (Enclosure(cuts), Enclosure.generous(cuts))
   var places = List.filled_by(40, _ => vec2(rng.float() - 0.5, rng.float() - 0.5) * 80_000.0)
   for crossing in rng.sample(model.crossings(), 40) {
     places.push(crossing + vec2(rng.float() - 0.5, rng.float() - 0.5) * 140.0)
   }
 
   for place in places {
-    if model.is_on_a_cut(place) { continue }
-    depth = model.depth_at(place)
+    if generous.is_on_a_cut(place) { continue }
+    depth = depth_at(stack, place.x / 100.0, place.y / 100.0)
+    expect model.depth_at(place) <= depth <= generous.depth_at(place)
     for sheets_above, layer in stack {
       expect layer.holes.count(hole => winding(hole, place / 100.0) != 0)
         == if sheets_above < depth { 1 } else { 0 }

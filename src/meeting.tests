@@ -1,0 +1,89 @@
+import random
+import vectors { vec2 }
+import ./enclosure { Cut, Enclosure }
+
+// Rounding has moved the whole of each cut, by its shift.
+fn holes_of(paths: [List<Point>], shifts: [(Int, Int)]) -> List<List<Point>> {
+  var paper = Paper.new()
+  for at, path in paths {
+    (dx, dy) = shifts[at]
+    paper.cut(path.map(point => Mark {
+      point: Point { x: point.x + dx, y: point.y + dy },
+      exact: vec2(F64(point.x), F64(point.y)),
+    }))
+  }
+
+  paper.holes()
+}
+
+fn path_of(points: [(Int, Int)]) -> List<Point> { points.map(((x, y)) => Point { x, y }) }
+
+fn is_in_a_hole(holes: [List<Point>], place: Vec2<F64>) -> Bool {
+  var crossings = 0
+  for hole in holes {
+    for at, point in hole {
+      next = hole[(at + 1) % hole.size]
+      (from, to) =
+        (vec2(F64(point.x), F64(point.y)) - place, vec2(F64(next.x), F64(next.y)) - place)
+      if (from.y > 0.0) != (to.y > 0.0) and (from.cross(to) > 0.0) == (to.y > 0.0) {
+        crossings += 1
+      }
+    }
+  }
+
+  crossings % 2 == 1
+}
+
+test "the limit is half a millimetre before rounding, however the gap is drawn" {
+  (gap, shift) = (each(-4, 0, 50, 51), each(-8, 0, 8))
+  hook = path_of([(100, -100), (100, 500), (500, gap), (900, 500)])
+  holes = holes_of([path_of([(0, 0), (1000, 0)]), hook], [(0, 0), (0, shift)])
+  expect is_in_a_hole(holes, vec2(200.5, 100.5)) == (gap <= 50)
+}
+
+test "a gap is measured from the nearer of two cuts, even if it's drawn behind the other" {
+  hooks = [49, 52].map(gap => path_of([(100, -100), (100, 500), (500, gap), (900, 500)]))
+  holes = holes_of([path_of([(0, 0), (1000, 0)])] + hooks, [(0, 0), (0, 4), (0, -4)])
+  expect is_in_a_hole(holes, vec2(200.5, 100.5))
+}
+
+test "the paper comes to a point between two cuts that cross" {
+  paths = [path_of([(0, 0), (2000, 0)]), path_of([(0, -80), (800, -16), (1200, 16), (2000, 80)])]
+  var plain = Sheet.new()
+  for path in paths { plain.cut(path) }
+  expect holes_of(paths, [(0, 0), (0, 0)]) == plain.holes().outlines
+}
+
+// Up to a dozen short, jagged cuts in a square centimetre, so that there are many narrow gaps.
+fn scribbles(edit rng: random.Rng) -> List<List<Point>> {
+  var paths = List<List<Point>>()
+  for _ in 0..rng.between(1, 12) {
+    var path: List<Point> = [Point { x: rng.below(1000), y: rng.below(1000) }]
+    stride = [30, 150, 400][rng.below(3)]
+    for at in 0..rng.between(1, 8) {
+      (dx, dy) = (rng.between(-stride, stride), rng.between(-stride, stride))
+      path.push(Point { x: path[at].x + dx, y: path[at].y + dy })
+    }
+
+    if rng.chance(0.2) { path.push(path[0]) }
+    if path.all(point => point == path[0]) { continue }
+    paths.push(path)
+    if rng.chance(0.2) { paths.push(path) }
+  }
+
+  paths
+}
+
+test "what drops out is what would be enclosed if every gap within the limit were cut" (seed: u64) {
+  var rng = random.new(seed)
+  paths = scribbles(edit rng)
+  holes = holes_of(paths, paths.map(_ => (rng.between(-3, 3), rng.between(-3, 3))))
+  model = Enclosure(paths.map(path => Cut { path, depth: 1 }), within: 50.001)
+  for _ in 0..200 {
+    place = vec2(rng.float(), rng.float()) * 1000.0
+
+    // A sliver that's narrower than the limit may stay, if it's held at its wide end.
+    if model.is_near_a_cut(place, 40.0) { continue }
+    expect is_in_a_hole(holes, place) == (model.depth_at(place) == 1)
+  }
+}
