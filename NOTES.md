@@ -24,6 +24,8 @@
 11. No ball ever hits her during a ring.
 12. Unless she's hit or the round says `putt out`, every figure has closed by the last putt.
 13. Putting out never changes which shots were played, when they were struck, or the closest shave.
+14. A closed flower, or a ring in a finished picture, loses the same shapes at every petal, apart from
+    those that other shots help to enclose.
 
 ## Other rules
 - Only a swing puts her at risk, and only a swing can be a close shave. Between swings she crouches

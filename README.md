@@ -137,7 +137,9 @@ doesn't cut, which leaves the fine tracery. Where shapes overlap, the deeper clu
 
 **Cuts that pass within 0.5 mm count as meeting,** so a strip that narrow holds nothing. A cut is
 drawn in short straight lines, which are only close to the flight. Even so, flights that touch or
-cross always meet, and paper that's held by a strip wider than 1 mm always stays.
+cross always meet, and paper that's held by a strip wider than 1 mm always stays. The gap is measured
+as if a ring's aims weren't rounded, so a closed flower or ring loses the same shapes at every petal,
+apart from those that other shots help to enclose.
 
 **The golfer** is below every orbit while she crouches. A swing puts her on her feet, in their way.
 If a ball touches her, everything stops, and the scorecard names the line that launched it.

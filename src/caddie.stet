@@ -247,7 +247,7 @@ fn Caddie.follow(edit self, routines: [List<Step>], steps: [Step], nesting: Int)
         @petals = petals
       }
       :reach(amount) => @reach.change(amount, line)
-      :swing => @swing(line, folds: 1)
+      :swing => @swing(line, folds: 1, step: 0)
       :swing_ring(folds) => @swing_ring(folds, line)
       :wait(ticks) if ticks <= last_tick - @round.clock => @round.wait(ticks)
       :wait(_) => fail Mistake { line, message: "that's longer than my watch can count" }
@@ -284,7 +284,7 @@ fn Caddie.shot(self) -> Shot {
   Shot { aim: @aim, bend, reach }
 }
 
-fn Caddie.swing(edit self, line: Int, folds: Count) {
+fn Caddie.swing(edit self, line: Int, folds: Count, step: Size) {
   proved require @round.hit is none
 
   claim if succeeds {
@@ -293,7 +293,7 @@ fn Caddie.swing(edit self, line: Int, folds: Count) {
 
   depth = Depth.of(@depth.value)
     else fail @depth.mistake("the bag only runs from the driver down to the wedge")
-  swing = Swing { shot: @shot(), depth, cue: Cue { line, via: @via.reversed() }, folds }
+  swing = Swing { shot: @shot(), depth, cue: Cue { line, via: @via.reversed() }, folds, step }
   @check_room(swing)
   @round.swing(swing)
   @between = ring.between(@aim, swing.shot.petals())
@@ -320,7 +320,7 @@ fn Caddie.swing_ring(edit self, folds: Count, line: Int) {
 
     @aim = aim
     @wait_for_gap(line)
-    @swing(line, folds)
+    @swing(line, folds, step: done)
   }
 
   @aim = first.aim

@@ -1,8 +1,9 @@
 // Makes cuts meet wherever they pass within half a millimetre, by cutting through the gap.
 //
 // A cut is only close to its flight, so the cuts of two flights that touch can miss each other, by
-// up to 0.24 mm. And any limit has gaps that are right on it, so a gap is measured before its cuts
-// are rounded. That makes it the same at every petal, and they all fall on one side of the limit.
+// up to 0.24 mm. And any limit has gaps that are right on it, so a gap is measured before its cuts'
+// points, or a ring's aims, are rounded. That makes it the same at every petal, and they all fall
+// on one side of the limit.
 import vectors { Vec2 }
 import ./geometry { Point, Segment }
 import ./sheet { Sheet, for_each_cell }

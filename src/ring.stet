@@ -14,6 +14,12 @@ pub fn aims(first: Bearing, folds: Count, petals: Count) -> List<Bearing> {
   List.filled_by(shots, at => turned(first, at, folds))
 }
 
+// How far clockwise of its rounded aim a ring's shot would be, if the ring were exactly even. It's
+// in degrees, and `step` is its place in `aims`.
+pub fn unrounding(step: Size, folds: Count) -> F64 {
+  360.0 * F64(step) / F64(folds) - F64(turned(0, step, folds)) / 100.0
+}
+
 // The aim that's half way from `first` to the next petal, when `petals` are spaced evenly.
 pub fn between(first: Bearing, petals: Int) -> Bearing {
   require petals > 0
@@ -30,6 +36,13 @@ expect aims(0, 12, 5).size == 12
 expect aims(0, 7, 14) == [0]
 expect aims(0, 7, 1) == [0, 5143, 10_286, 15_429, 20_571, 25_714, 30_857]
 expect aims(0, 64, 16) == [0, 563, 1125, 1688]  // Halves go clockwise.
+
+test "without its rounding, a ring is exactly even" (first: Bearing, folds: Count) {
+  for step, aim in aims(first, folds, 1) {
+    degrees = F64((aim - first).floor_mod(36_000)) / 100.0 + unrounding(step, folds)
+    expect (degrees * F64(folds)).is_near(360.0 * F64(step), 1e-9)
+  }
+}
 
 test "a ring has the fewest shots whose petals can be shared among its folds" {
   for folds in 1..=360 {

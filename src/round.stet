@@ -15,8 +15,9 @@ pub type Depth = Int where 1 <= it <= 10
 // The line that said "swing", and the lines that played the routines around it, innermost first.
 pub data Cue { line: Int, via: List<Int> = [] }
 
-// `folds` is the count of the ring that it's part of. A swing by itself is a ring of 1.
-pub data Swing { shot: Shot, depth: Depth, cue: Cue, folds: Count = 1 }
+// `folds` is the count of the ring that it's part of, and `step` is how many of that ring's shots
+// came before it. A swing by itself is a ring of 1.
+pub data Swing { shot: Shot, depth: Depth, cue: Cue, folds: Count = 1, step: Size = 0 }
 pub data Ball { swing: Swing, struck_at: Ticks }
 
 // How near a ball came to her at one moment. `ball` is its index, and `gap` is in micrometres.

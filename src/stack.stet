@@ -1,7 +1,9 @@
 // The stack of paper, and what a round has done to it.
+import vectors { vec2 }
 import ./flight { Shot, Ticks, pass_ticks }
 import ./geometry { Point }
 import ./meeting { Mark, Paper }
+import ./ring
 import ./round { Round, Swing }
 
 // One more than the deepest club cuts, so there's always a sheet left to show.
@@ -73,11 +75,14 @@ fn cut_path(shot: Shot, flown: Ticks) -> List<Point> {
   path
 }
 
-// Pairs each point of a swing's cut with where it would be if nothing were rounded.
+// Pairs each point of a swing's cut with where it would be if nothing were rounded, not even its
+// aim in a ring. That's at most 0.05 mm away.
 fn marks(path: [Point], swing: Swing, flown: Ticks) -> List<Mark> {
+  angle = ring.unrounding(swing.step, swing.folds).to_radians()
+  turn = vec2(angle.cos(), angle.sin())
   List.filled_by(path.size, at => Mark {
     point: path[at],
-    exact: swing.shot.position(min(at * ticks_per_segment, flown)) * 100.0,
+    exact: swing.shot.position(min(at * ticks_per_segment, flown)).rotate(turn) * 100.0,
   })
 }
 

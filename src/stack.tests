@@ -383,3 +383,8 @@ test "any ring loses the same shapes at every petal, however near they are" (see
   var rng = random.new(seed)
   expect_even_as_petals_meet(edit rng, [3, 4, 5, 6, 7, 11], List.filled_by(69, at => 2 + at))
 }
+
+test "a ring whose gaps are right on the limit loses every spike or none" {
+  dropped = dropped_between_petals("hook it 91 for 10 petals, give it 377, swing a ring of 22")
+  expect dropped == List.filled(110, dropped[0])
+}
