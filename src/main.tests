@@ -260,6 +260,16 @@ test "a round on standard input isn't overwritten by its picture" with scenarios
   })
 }
 
+test "a round isn't overwritten by the picture of a changed one, or of another" with scenarios {
+  round = each("", "other.round")
+  with_tool(() => {
+    scenarios.write_file("other.round", "hook it 91, swing\n")
+    run = run_command("{round} -o unlucky.round", input: "{unlucky}wait 90, putt out\n")
+    expect scenarios.read_file("unlucky.round") == unlucky
+    expect run.exit_code == 2 and run.stderr.contains("overwrite")
+  })
+}
+
 test "a picture that's out of reach exits with 3" with scenarios {
   with_tool(() => {
     expect run_command("unlucky.round -o {"a".repeat(300)}").exit_code == 3
