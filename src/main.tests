@@ -270,6 +270,38 @@ test "a round isn't overwritten by the picture of a changed one, or of another" 
   })
 }
 
+// How a file may begin. The first two begin a picture, and the rest are near misses and rounds.
+const openings: List<Text> = [
+  "<svg",
+  "<?xml",
+  "",
+  "<sv",
+  "<?xm",
+  "<SVG",
+  " <svg",
+  "\u{feff}<svg",
+  "-- <svg",
+  "swing\n",
+]
+
+test "a file is replaced if it's empty or begins as a picture, and is otherwise untouched" (
+  rest: List<u8>,
+) with scenarios {
+  (opening, round) = (each(openings), each("", "unlucky.round"))
+  held = concat([opening, rest])
+  with_tool(() => {
+    scenarios.write_file("out", held)
+    run = run_command("{round} -o out", input: "putt out")
+    if held.is_empty() or held.starts_with("<svg") or held.starts_with("<?xml") {
+      expect run.exit_code < 2
+      expect scenarios.read_file("out") == run_command(round, input: "putt out").stdout
+    } else {
+      expect scenarios.read_file_bytes("out") == held
+      expect run.exit_code == 2 and run.stderr.contains("overwrite") and run.stdout == ""
+    }
+  })
+}
+
 test "a picture that's out of reach exits with 3" with scenarios {
   with_tool(() => {
     expect run_command("unlucky.round -o {"a".repeat(300)}").exit_code == 3

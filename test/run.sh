@@ -33,13 +33,15 @@ expect_exit 0 "$PROGRAM" --help
 expect_text out usage
 
 # However the round comes in, and whatever name the picture is given, the round is still there
-# afterwards. Any other file is replaced, even one that's as long as the round.
-ways='named linked redirected piped substituted'
+# afterwards, even if it isn't the one that's played. An old picture is replaced.
+ways='named linked redirected piped substituted extended another'
 named() { "$PROGRAM" kept -o "$1"; }
 linked() { "$PROGRAM" soft -o "$1"; }
 redirected() { "$PROGRAM" -o "$1" < kept; }
 piped() { cat kept | "$PROGRAM" -o "$1"; }
 substituted() { cat kept | "$PROGRAM" /dev/stdin -o "$1"; }
+extended() { { cat kept; echo 'wait 90, putt out'; } | "$PROGRAM" -o "$1"; }
+another() { echo swing | "$PROGRAM" -o "$1"; }
 
 lost=
 for way in $ways; do
@@ -53,7 +55,7 @@ for way in $ways; do
   done
 
   cp safe kept
-  tr 1 2 < safe > other
+  echo '<svg/>' > other
   expect_exit 0 $way other
   expect_text other '</svg>'
 done
@@ -63,3 +65,24 @@ done
 : > blank
 expect_exit 0 "$PROGRAM" -o blank < /dev/null
 expect_text blank '</svg>'
+
+# But not into itself.
+: > blank
+expect_exit 2 "$PROGRAM" blank -o blank
+expect_text err overwrite
+
+# Pipes, devices and the standard streams aren't replaced, so it doesn't matter what they hold.
+mkfifo pipe
+timeout 60 cat pipe > piped &
+expect_exit 0 "$PROGRAM" safe -o pipe
+wait
+expect_text piped '</svg>'
+
+expect_exit 0 "$PROGRAM" safe -o /dev/null
+
+for stream in /dev/stdout /dev/stderr /dev/fd/1 /dev/fd/2; do
+  echo 'An earlier line' > log
+  "$PROGRAM" safe -o "$stream" >> log 2>&1
+  expect_text log 'An earlier line'
+  expect_text log '</svg>'
+done
