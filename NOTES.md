@@ -26,6 +26,7 @@
 13. Putting out never changes which shots were played, when they were struck, or the closest shave.
 14. A closed flower, or a ring in a finished picture, loses the same shapes at every petal, apart from
     those that other shots help to enclose.
+15. `-o` never destroys a round.
 
 ## Other rules
 - Only a swing puts her at risk, and only a swing can be a close shave. Between swings she crouches
@@ -80,5 +81,8 @@
 - Repeats and routines nest at most 1,000 deep.
 - A long title or scorecard line is set smaller, so that all of it fits under the picture.
 - A round with a mistake writes no picture.
-- `-o` never overwrites the picture's own round, or an exact copy of it, even if the round came from
-  standard input. The shell's `>` empties a file before the program starts, so it can't be stopped.
+- `-o` refuses the file that the round was named by, even if it's empty, and a file with something in
+  it that can't be read. `<svg` or `<?xml` must be a file's very first bytes, in lower case.
+- `-o /dev/stdout` and `/dev/stderr`, or `/dev/fd/1` and `/dev/fd/2`, are streams, even if the shell
+  has sent them to a file. The shell's `>` empties a file before the program starts, so it can't be
+  stopped.

@@ -12,6 +12,9 @@ The scorecard goes to standard error, and under the picture. The exit code is 0 
 last putt, and 1 if a ball hits her, in which case you get the frozen picture. It's 2 if the round
 can't be read or has a mistake, and 3 if the picture can't be written.
 
+So that it never destroys a round, `-o` replaces an ordinary file only if it's empty, or begins with
+`<svg` or `<?xml`. Otherwise the file is untouched, and the exit code is 2.
+
 | In rounds/ | What it draws |
 |-|-|
 | first-petals.round | A flower from four hooks. Start here |
@@ -246,7 +249,8 @@ tested:
   orbits, and is the same if she putts out.
 - **The scorecard's** ball numbers, clubs, times and distances, and the routines' lines that it lists.
 - **The caption** fits under the picture, going by the widths of characters in two serif fonts.
-- **The round's file** isn't overwritten by `-o`, whether it's named, linked, redirected or piped.
+- **`-o`** replaces only an empty file or a picture, on files with generated contents. A round is kept
+  whether it's named, linked, redirected, piped, changed on the way or not played at all.
 - **Each example** is drawn twice by the built program, and gives the same bytes.
 
 How the shadows, outlines and lettering look was only checked by eye.

@@ -28,6 +28,7 @@ const exit_not_written: u8 = 3
 table Refusal    | message: Str {
   not_text       | "the round isn't UTF-8 text"
   is_also_output | "the picture would overwrite the round"
+  not_a_picture  | "the picture would overwrite a file that doesn't look like a picture"
 }
 
 fn complain(exit_code: u8, message: Str) -> u8 {
@@ -56,8 +57,25 @@ fn would_overwrite_round(options: Options, source: Str) -> Bool {
   stat.kind is :file and stat.size == source.size and io.read(out) == source.bytes
 }
 
+// These are written as streams, even if the shell has sent them to a file.
+const standard_streams = ["/dev/stdout", "/dev/stderr", "/dev/fd/1", "/dev/fd/2"]
+
+const picture_openings = ["<svg", "<?xml"]
+
+// Anything but a picture may be a round, and so may a file that we aren't allowed to read.
+fn would_overwrite_other_work(options: Options) -> Bool {
+  out = options.out else return false
+  if standard_streams.has(out.text()) { return false }
+  stat = io.stat(out.path()) else return false
+  if stat.kind is not :file or stat.size == 0 { return false }
+
+  file = io.open(out.path()) catch io.Error { reason: :denied, .. } { return true }
+  not picture_openings.any(opening => file.read_exact(0, opening.size) == opening.bytes)
+}
+
 fn save(options: Options, source: Str, svg: Str) {
   if would_overwrite_round(options, source) { fail Refusal.is_also_output }
+  if would_overwrite_other_work(options) { fail Refusal.not_a_picture }
   io.save_or_print(options.out?.path(), add => add(svg))
 }
 

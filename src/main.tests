@@ -1,4 +1,5 @@
 // These tests run the real main on a simulated machine.
+import file_details
 import vectors { vec2 }
 import server/scenarios { CommandResult, run_command }
 import ./viewer
@@ -299,6 +300,19 @@ test "a file is replaced if it's empty or begins as a picture, and is otherwise 
       expect scenarios.read_file_bytes("out") == held
       expect run.exit_code == 2 and run.stderr.contains("overwrite") and run.stdout == ""
     }
+  })
+}
+
+test "a file that can't be read isn't taken for a picture" with scenarios {
+  with_tool(() => {
+    scenarios.main_host().edit_disk(disk => {
+      with Fs, Disk, FileInfo, FileControl = edit disk {
+        file_details.chmod("unlucky.round", 0o200)
+      }
+    })
+
+    run = run_command("-o unlucky.round", input: "swing")
+    expect run.exit_code == 2 and run.stderr.contains("overwrite")
   })
 }
 
