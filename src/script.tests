@@ -165,3 +165,18 @@ test "a routine is either refused as it's learned, or played by its name in any 
 }
 
 expect actions("remember rose, that's it, remember rosé, that's it, play ROSÉ") == [:play(1)]
+
+test "an \"and\" in a routine's name is a mistake, and adds no swings" {
+  expect complaint("""
+    remember the aim and swing: aim right 30, wait for a gap, swing, that's it
+    play the aim and swing
+    """)
+    .starts_with("1: a routine's name")
+}
+
+test "names that differ by soothing words are the same, and the mistake says why" {
+  refusal = complaint(
+    "remember the easy petal: swing, that's it\nremember the nice petal: wait 3, that's it"
+  )
+  expect refusal.starts_with("2: I already know") and refusal.contains("soothing")
+}
