@@ -180,3 +180,30 @@ test "names that differ by soothing words are the same, and the mistake says why
   )
   expect refusal.starts_with("2: I already know") and refusal.contains("soothing")
 }
+
+table NameWord | said: Str | joins: Bool {
+  petal        | "petal"   | false
+  swing        | "swing"   | false
+  soothing     | "nice"    | false
+  sand         | "sand"    | false
+  quoted       | `"and"`   | false
+  plain_and    | "and"     | true
+  capital_then | "Then"    | true
+}
+
+test "whatever its name, a routine is refused or has just the steps that follow the name" (
+  words: List<NameWord>,
+) {
+  name = "long {words.map(word => Text(word.said)).join(" ")}"
+  stop = each(":", ", and", ". Then", "\nand", " -- and\n")
+  source = "wait 1\nremember the {name}{stop} wait 2, that's it, play the {name}, and wait 3"
+  if words.any(word => word.joins) {
+    expect complaint(source).starts_with("2: a routine's name")
+  } else {
+    expect parse(source).routines.map(steps => steps.map(step => step.action)) == [[:wait(200)]]
+    expect actions(source) == [:wait(100), :play(0), :wait(300)]
+  }
+}
+
+expect actions("remember the turn, and aim right 30, that's it, play the turn and swing")
+  == [:play(0), :swing]
