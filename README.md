@@ -67,6 +67,11 @@ at a new line, at any of `. , ; : ! ? …`, or at `and` or `then`. Capitals don'
 are only there to soothe: *a, an, the, your, it, at, for, now, just, please, easy, nice, gently,
 steady, there, degrees*.
 
+Soothing words aren't part of a routine's name, so `the easy petal` and `the nice petal` are both
+`petal`, and she can't remember both. A name can't have `and` or `then` in it, so it's a mistake to
+end a `remember` phrase with one. `remember the turn, and aim right 30` is fine, and so is
+`play the turn and swing`.
+
 A line ends at a line feed, a carriage return, or a carriage return and then a line feed. Curly
 double quotes work wherever straight ones do: `“` closes at the next `”` on its line, and inside
 either kind, the other is plain text. Outside quotes, a no-break space is a space. A long dash isn't

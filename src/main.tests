@@ -97,6 +97,17 @@ test "a shot that's asked for seven petals takes seven minutes to close" with sc
   })
 }
 
+test "a routine's name may be followed by a comma and a joining word" with scenarios {
+  with_tool(() => {
+    run = run_command("", input: """
+      remember the turn, and aim right 30, then wait for a gap and swing. That's it.
+      remember the pair: play the turn and play the turn. That's it.
+      Play the pair and wait for a gap and swing.
+      """)
+    expect run.exit_code == 0 and run.stderr.starts_with("3 misses in 2:05.00")
+  })
+}
+
 const staggered = """
   hook it 90, swing a ring of 12
   aim between the petals, club down, give it 300

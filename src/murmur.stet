@@ -4,8 +4,8 @@
 pub data Mistake { line: Int, message: Text }
 
 // A to Z are in lower case in `words`, apart from in a quoted one, which starts with a straight
-// quote, whichever kind it was written in.
-pub data Phrase { line: Int, words: List<Text> }
+// quote, whichever kind it was written in. `is_joined` means that "and" or "then" ended it.
+pub data Phrase { line: Int, words: List<Text>, is_joined: Bool = false }
 
 const soothing = Set.of(
   "a an the your it at for now just please easy nice gently steady there degrees".words()
@@ -49,7 +49,7 @@ fn line_phrases(line: Str, number: Int) -> List<Phrase> {
   while at < line.size and not is_aside(line, at) {
     (start, first) = (at, char_at(line, at))
     at += first.utf8_size()
-    var is_end = ends_phrase(line, start)
+    var is_joined = false
     if closing_quote(first) is some(close) {
       (quoted, some(_)) = line[at..].cut_text(close)
         else fail Mistake { line: number, message: "this quote is never closed" }
@@ -58,12 +58,12 @@ fn line_phrases(line: Str, number: Int) -> List<Phrase> {
     } else if not ends_word(line, start) {
       while at < line.size and not ends_word(line, at) { at += char_at(line, at).utf8_size() }
       word = line[start..at].lower_ascii().replace("’", "'")
-      is_end = joining.has(word)
-      if not is_end and not soothing.has(word) { words.push(word) }
+      is_joined = joining.has(word)
+      if not is_joined and not soothing.has(word) { words.push(word) }
     }
 
-    if is_end {
-      found.push(Phrase { line: number, words: replace(edit words, []) })
+    if is_joined or ends_phrase(line, start) {
+      found.push(Phrase { line: number, words: replace(edit words, []), is_joined })
     }
   }
 

@@ -73,6 +73,12 @@ fn Parser.take_phrase(edit self) -> Phrase? {
 }
 
 fn Parser.remember(edit self, phrase: Phrase) {
+  if phrase.is_joined {
+    fail phrase.mistake(
+      "a routine's name can't have \"and\" or \"then\" in it: end the name with a colon or a comma"
+    )
+  }
+
   name = phrase.words[1..].join(" ")
   if name.is_empty() {
     fail phrase.mistake("a routine needs a name, as in \"remember the petal\"")
@@ -84,7 +90,10 @@ fn Parser.remember(edit self, phrase: Phrase) {
 
   key = unicode.name_key(name)
   if @routine_numbers.has(key) {
-    fail phrase.mistake("I already know a routine called \"{name}\"")
+    fail phrase.mistake(
+      "I already know a routine called \"{name}\": "
+        + "soothing words such as \"easy\" and \"nice\" aren't part of a name"
+    )
   }
 
   steps = @block(phrase, 1)

@@ -65,7 +65,8 @@ test "a mistake names its line" {
   expect complaint("remember it").starts_with("1: a routine needs a name")
   expect complaint("remember the good old times").starts_with("1: a routine's name can't")
   expect complaint("remember x, that's it\nremember x")
-    == "2: I already know a routine called \"x\""
+    == "2: I already know a routine called \"x\": "
+      + "soothing words such as \"easy\" and \"nice\" aren't part of a name"
   expect complaint("2 times\n".repeat(5000)) == "1001: {too_deep}"
 }
 
