@@ -1,12 +1,5 @@
 # Notes
 
-## Open question
-- May `putt out` leave a ring half cut? It's meant to take no time, and to give a finished picture.
-  But rule 9 says that a ring is symmetric in a finished picture, and it's lopsided until its figures
-  close. We kept rule 9, so she waits for any open ring of 2 or more, and for nothing else:
-  `hook it 90, swing a ring of 12, putt out` ends at 4:08.00, and not 0:08.00. If she shouldn't wait,
-  rule 9 needs an exception for putting out.
-
 ## Rules that must always hold
 1. Every cut follows a ball's true flight, for as long as that ball has flown and no further.
 2. Every miss stays in orbit: it never lands, never leaves the paper, and keeps going round her.
@@ -23,6 +16,7 @@
 10. A shot that's asked for N petals closes its figure after exactly N, and no sooner.
 11. No ball ever hits her during a ring.
 12. Unless she's hit or the round says `putt out`, every figure has closed by the last putt.
+    `putt out` waits for any open ring of 2 or more, and for nothing else.
 13. Putting out never changes which shots were played, when they were struck, or the closest shave.
 14. A closed flower, or a ring in a finished picture, loses the same shapes at every petal, apart from
     those that other shots help to enclose.
