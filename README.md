@@ -233,6 +233,7 @@ tested:
   which rounds are refused, and what the mistakes say.
 - **That `putt out` waits for nothing but rings,** that it must come last, and that it makes no other
   difference to whether a round is refused.
+- **A routine's name** never turns into steps, on generated names.
 - **A ring's cuts** are the same to 0.1 mm when they're turned, and none retraces another, on
   generated rings up to the limit on petals, and in the picture of a ring of 359.
 - **That a round within the limits is played,** and the line and message of one that isn't, on
@@ -243,8 +244,11 @@ tested:
   sooner. The drawn cuts are within 0.12 mm of the flights.
 - **What drops out, and from how many sheets,** is compared with a flood fill, on generated cuts that
   overlap and meet, and with a search for loops, on generated rounds that are played to the end,
-  putted out or frozen. Both go by the drawn cuts, and not the true flights. So where two flights only
-  just meet, a shape that they enclose can stay in the paper (see REVIEWS.md).
+  putted out or frozen. Where flights only just touch, that search also follows the flights
+  themselves: what they enclose drops out, and what's held by more than 1 mm stays. The limit of
+  0.5 mm is tested on generated scribbles.
+- **A flower or a ring loses the same shapes between all its petals,** on generated ones of up to 70
+  petals, at each length from where their loops are 1.3 mm apart to where they cross.
 - **The SVG** is read back by a small viewer in the tests. It has every hole and cut, and the colour
   at a place is that of the first sheet that's left there.
 - **The figures.** A closer shave has a longer curl. In a frozen picture, each ball is drawn where it

@@ -69,6 +69,8 @@ read, apart from the long dash. The rest stay as they are, as rules in NOTES.md.
   Pictures in Chromium. No input made the program panic.
 
 ### Bugs, worst first
+Bug 1 is now fixed, and has a test of its whole kind. Bug 2 is still open.
+
 1. **A shape that two cuts enclose stays in the paper, at some aims.**
 
        aim at 10, hook it 30, swing, slice it for 7 petals, swing, wait 90, putt out
@@ -90,7 +92,8 @@ read, apart from the long dash. The rest stay as they are, as rules in NOTES.md.
    with 2.
 
 ### For the owner to decide
-These are gaps that README.md or NOTES.md names.
+These are gaps that README.md or NOTES.md names. The owner has since decided two: `putt out` still
+waits for a ring, and a `remember` that ends at `and` or `then` is refused.
 - **One ring can undo `putt out`.** This is the open question in NOTES.md, and it can cost six hours.
   `hook it 91, swing a ring of 4, wait 1200, putt out` is the same single shot as the ticket's
   example, but it ends at 360:01.00, so the four fans become the plain disc that the ticket set out to
@@ -123,6 +126,7 @@ This looked where the second didn't. The code is the same, so that review's bugs
 
 ### Bugs, worst first
 Bugs 1 and 2 are rare, but plain to see, and the exit code is 0. In both, every figure closes.
+Both are now fixed, and have tests of their whole kind. Bug 3 is still open.
 
 1. **One shot can draw a lopsided flower.**
 
@@ -160,6 +164,7 @@ Bugs 1 and 2 are rare, but plain to see, and the exit code is 0. In both, every 
    with nothing printed until the end. Most dense rounds took under 15 s.
 
 ### For the owner to decide
+The owner has since decided the first: `-o` only replaces an empty file or a picture.
 - **`-o` overwrites a round that was changed on its way down a pipe.**
   `(cat x.round; echo 'wait 90, putt out') | missing -o x.round` replaces the round with its picture,
   and exits with 0. So does `missing -o x.round < /dev/null`, with blank paper. NOTES.md only protects

@@ -117,6 +117,12 @@ check(
     27,
     left_open=27,
 )
+check(
+    "nearly ten thousand petals, whose sharp tips are a tenth of a millimetre apart",
+    b"give it 130, hook it 167, 27 times: wait for a gap, swing, aim right 13.37, that's it",
+    0,
+    27,
+)
 check("the longest figure", b"give it 480, slice it 179, take the wedge, swing", 0, 1)
 check_ring(petals=27, folds=359, balls=359)
 
