@@ -53,6 +53,39 @@ test "the caddie waits for a ball that would reach her as her second is up" with
   })
 }
 
+const whole_bag = """
+  hook it 120, give it 480
+  10 times: wait for a gap, swing, club down, give it 30 less, aim right 7, that's it
+  """
+
+const tied_shaves = """
+  take the 4 iron, aim at 90, swing
+  take the wedge, wait 5.8, aim at 0, swing
+  wait 115.6, swing
+  aim at 138, swing
+  """
+
+const nested_routines = """
+  remember the shot: swing, that's it
+  remember the pair: play the shot, wait 116, play the shot, that's it
+  play the pair
+  club up, swing
+  """
+
+test "a round that's saved still prints its scorecard, and nothing else" with scenarios {
+  (source, exit_code, says) = each(
+    (whole_bag, 0, "10 misses in 6:10.00"),
+    ("hook it 90, swing a ring of 12, hook it 91, wait for a gap, swing, putt out", 0, "4:08.00"),
+    (tied_shaves, 0, "by ball 2, the wedge from line 2."),
+    (nested_routines, 1, "from line 1 (by way of 2, 3)."),
+  )
+  with_tool(() => {
+    scenarios.write_file("a.round", source)
+    run = run_command("a.round -o a.svg")
+    expect run.exit_code == exit_code and run.stdout == "" and run.stderr.contains(says)
+  })
+}
+
 test "a round that can't be read or played exits with 2" with scenarios {
   with_tool(() => {
     expect run_command("x")
@@ -261,6 +294,22 @@ test "no file is lost to a picture that can't be drawn" with scenarios {
     expect run_command("-o unlucky.round", input: "putt").exit_code == 2
     expect scenarios.read_file("unlucky.round") == unlucky
     expect run_command("unlucky.round -o nowhere/out.svg").exit_code == 3
+  })
+}
+
+test "no file is written or changed when the round or the picture is refused" with scenarios {
+  (command, source, exit_code, says) = each(
+    ("-o a.round", "hook it 120, swing\n", 2, "the picture would overwrite the round"),
+    ("a.round -o a.round", "", 2, "the picture would overwrite the round"),
+    ("a.round -o nowhere/a.svg", "swing\n", 3, "the picture wasn't written"),
+    ("a.round -o a.svg", "hook it 170\nhook it 10 more\nwait 5\nswing\n", 2, "line 2"),
+  )
+  with_tool(() => {
+    scenarios.write_file("a.round", source)
+    run = run_command(command, input: source)
+    expect run.exit_code == exit_code and run.stdout == "" and run.stderr.contains(says)
+    expect scenarios.read_file("a.round") == source
+    expect scenarios.read_file("a.svg") is none and scenarios.read_file("nowhere/a.svg") is none
   })
 }
 

@@ -86,3 +86,9 @@ for stream in /dev/stdout /dev/stderr /dev/fd/1 /dev/fd/2; do
   expect_text log 'An earlier line'
   expect_text log '</svg>'
 done
+
+# But a stream that leads to the very round that's being played is refused.
+cp safe kept
+expect_exit 2 sh -c 'cat kept | "$PROGRAM" -o /dev/stdout >> kept'
+expect_text err 'overwrite the round'
+cmp safe kept
