@@ -13,6 +13,9 @@ pub data Corner { x: i128, y: i128, scale: i128 } where scale > 0
 
 pub fn Point.corner(self) -> Corner { Corner { x: @x, y: @y, scale: 1 } }
 
+// The segment of no length that's just this point.
+pub fn Point.segment(self) -> Segment { Segment { from: self, to: self } }
+
 // Whether it's within `slack` of `other`, both across and down.
 pub fn Point.is_near(self, other: Point, slack: Int) -> Bool {
   (@x - other.x).abs() <= slack and (@y - other.y).abs() <= slack

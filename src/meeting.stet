@@ -6,7 +6,8 @@
 // on one side of the limit.
 import vectors { Vec2 }
 import ./geometry { Point, Segment }
-import ./sheet { Sheet, for_each_cell }
+import ./grid { Grid }
+import ./sheet { Sheet }
 
 // In hundredths of a millimetre, as are all the lengths here.
 const limit = 50
@@ -29,7 +30,7 @@ type Gap { way: Vec2<F64>, to: Segment }
 // What's along the edges of the holes. A gap anywhere else has no paper to hold.
 type Rim {
   turns: Set<(Size, Size)> = Set(),  // by their cut, and their place in it
-  cells: Map<(Int, Int), List<Stretch>> = Map(),
+  stretches: Grid<Stretch> = Grid(),
 }
 
 pub type Paper { sheet: Sheet = Sheet.new(), cuts: List<List<Mark>> = [] }
@@ -73,9 +74,7 @@ fn Paper.rim(self, edges: Set<Segment>) -> Rim {
 
       stretch = Stretch { from, to }
       rim.turns.extend([(span.cut, span.from), (span.cut, span.to)])
-      for_each_cell(stretch.segment(), limit + slack, cell => {
-        rim.cells.get_or_insert(cell, []).push(stretch)
-      })
+      rim.stretches.add(stretch, stretch.segment(), limit + slack)
     }
   }
 
@@ -93,8 +92,12 @@ fn turn_at(marks: [Mark], at: Size) -> Turn {
 }
 
 fn Rim.gaps_from(self, turn: Turn) -> List<Gap> {
-  near = @cells.get(sheet.cell_of(turn.mark.point)) else panic("a turn's own stretch is there")
-  near.filter_map(stretch => turn.gap_to(stretch))
+  var gaps = List<Gap>()
+  @stretches.for_each_near(turn.mark.point.segment(), 0, stretch => {
+    if turn.gap_to(stretch) is some(gap) { gaps.push(gap) }
+  })
+
+  gaps
 }
 
 // A gap is only cut where it's narrowest, which is where one side juts towards the other. So the

@@ -3,9 +3,7 @@
 // We walk round the outside of the cuts, always taking the leftmost way on, as in a maze. That only
 // visits the crossings at the edge of a hole, and none of the many inside it.
 import ./geometry { Corner, Point, Segment }
-
-// The side of a square in the index of segments. It only affects speed.
-const cell_size = 512
+import ./grid { Grid }
 
 // Cuts are numbered as they're made. `at` is where a piece ends in its cut's path, and a branch has
 // none.
@@ -22,7 +20,7 @@ pub data Holes {
 pub type Sheet {
   leftmost: List<Point> = [],  // of each cut
   pieces: List<Piece> = [],
-  cells: Map<(Int, Int), List<Size>> = Map(),
+  grid: Grid<Size> = Grid(),  // the index of each piece
 }
 
 // One stretch of a walk, which leaves `start` along `segment`.
@@ -53,7 +51,7 @@ pub fn Sheet.branch(edit self, cut: Size, segment: Segment) {
 }
 
 fn Sheet.add(edit self, piece: Piece) {
-  for_each_cell(piece.segment, 0, cell => @cells.get_or_insert(cell, []).push(@pieces.size))
+  @grid.add(@pieces.size, piece.segment, 0)
   @pieces.push(piece)
 }
 
@@ -81,7 +79,7 @@ pub fn Sheet.holes(self) -> Holes {
 // listed more than once.
 pub fn Sheet.spans_beside(self, segment: Segment, slack: Int) -> List<Span> {
   var spans = List<Span>()
-  @for_each_piece(Segment { from: segment.from, to: segment.from }, slack, piece => {
+  @for_each_piece(segment.from.segment(), slack, piece => {
     (from, to, cut) = (piece.segment.from, piece.segment.to, piece.cut)
     at = piece.at else return
     if piece.segment.dot(segment) > 0 {
@@ -99,7 +97,7 @@ pub fn Sheet.spans_beside(self, segment: Segment, slack: Int) -> List<Span> {
 // Walks round the cuts whose leftmost point is `start`, and marks each cut that it meets.
 fn Sheet.walk_round(self, start: Point, edit is_met: [Bool]) -> List<Leg> {
   eastward = Segment { from: Point { x: 0, y: 0 }, to: Point { x: 1, y: 0 } }
-  around_start = @pieces_near(Segment { from: start, to: start })
+  around_start = @pieces_near(start.segment())
   first = leftmost_way(around_start, start.corner(), eastward, edit is_met)
 
   var legs = List<Leg>(), leg = first
@@ -123,25 +121,7 @@ fn Sheet.pieces_near(self, segment: Segment) -> List<Piece> {
 
 // Visits every piece that's within `margin` of `segment`, and some that aren't.
 fn Sheet.for_each_piece(self, segment: Segment, margin: Int, visit: fn(Piece)) {
-  for_each_cell(segment, margin, cell => {
-    if @cells.get(cell) is some(indexes) {
-      for index in indexes { visit(@pieces[index]) }
-    }
-  })
-}
-
-pub fn cell_of(point: Point) -> (Int, Int) {
-  (point.x.floor_div(cell_size), point.y.floor_div(cell_size))
-}
-
-// Visits every cell that's within `margin` of `segment`, and some that aren't.
-pub fn for_each_cell(segment: Segment, margin: Int, visit: fn((Int, Int))) {
-  (from, to) = (segment.from, segment.to)
-  (left, right) = (min(from.x, to.x) - margin, max(from.x, to.x) + margin)
-  (top, bottom) = (min(from.y, to.y) - margin, max(from.y, to.y) + margin)
-  for x in left.floor_div(cell_size)..=right.floor_div(cell_size) {
-    for y in top.floor_div(cell_size)..=bottom.floor_div(cell_size) { visit((x, y)) }
-  }
+  @grid.for_each_near(segment, margin, index => visit(@pieces[index]))
 }
 
 // The first place after the start of `leg` where another piece meets it, or else its end.
