@@ -6,7 +6,8 @@
 import vectors { Vec2, vec2 }
 import ./geometry { Point }
 
-pub data Cut { path: List<Point>, depth: Int }
+// A cut as the model takes it: the points that it goes through, and how many sheets it cuts.
+pub data Trace { path: List<Point>, depth: Int }
 
 type Stretch { from: Vec2<F64>, to: Vec2<F64>, depth: Int }
 
@@ -17,7 +18,7 @@ type Joint { first: Size, second: Size, from: Vec2<F64>, to: Vec2<F64>, depth: I
 pub type Enclosure { stretches: List<Stretch>, joints: List<Joint> }
 
 // Cuts also meet across any gap that's narrower than `within`.
-pub fn Enclosure.new(cuts: [Cut], within: F64 = 0.0) -> Enclosure {
+pub fn Enclosure.new(cuts: [Trace], within: F64 = 0.0) -> Enclosure {
   var stretches = List<Stretch>(), joints = List<Joint>()
   for cut in cuts {
     points = cut.path.map(point => vec2(F64(point.x), F64(point.y)))
@@ -49,7 +50,7 @@ pub fn Enclosure.new(cuts: [Cut], within: F64 = 0.0) -> Enclosure {
 }
 
 // The most that may drop out: a gap of half a millimetre can be drawn a tenth wider.
-pub fn Enclosure.generous(cuts: [Cut]) -> Enclosure { Enclosure(cuts, within: 60.0) }
+pub fn Enclosure.generous(cuts: [Trace]) -> Enclosure { Enclosure(cuts, within: 60.0) }
 
 fn is_well_above(one: Stretch, other: Stretch, margin: F64) -> Bool {
   max(one.from.y, one.to.y) + margin < min(other.from.y, other.to.y)
@@ -139,7 +140,7 @@ pub fn Enclosure.is_near_a_cut(self, place: Vec2<F64>, margin: F64) -> Bool {
 
 test "three open cuts enclose a triangle, as deep as the shallowest" {
   cuts = [(-2, 0, 12, 0, 5), (0, -2, 0, 12, 3), (11, -1, -1, 11, 7)].map(
-    ((x1, y1, x2, y2, depth)) => Cut {
+    ((x1, y1, x2, y2, depth)) => Trace {
       path: [Point { x: x1, y: y1 }, Point { x: x2, y: y2 }],
       depth,
     }
@@ -151,7 +152,7 @@ test "three open cuts enclose a triangle, as deep as the shallowest" {
 
 test "a cut that almost closes encloses its shape, if the gap is narrow enough" {
   path = [(0, 0), (20, 0), (10, 20), (10, 3)].map(((x, y)) => Point { x, y })
-  expect Enclosure([Cut { path, depth: 2 }], within: 3.1).depth_at(vec2(12.5, 1.5)) == 2
-  expect Enclosure([Cut { path, depth: 2 }], within: 3.1).depth_at(vec2(8.5, 1.5)) == 0
-  expect Enclosure([Cut { path, depth: 2 }], within: 2.9).depth_at(vec2(12.5, 1.5)) == 0
+  expect Enclosure([Trace { path, depth: 2 }], within: 3.1).depth_at(vec2(12.5, 1.5)) == 2
+  expect Enclosure([Trace { path, depth: 2 }], within: 3.1).depth_at(vec2(8.5, 1.5)) == 0
+  expect Enclosure([Trace { path, depth: 2 }], within: 2.9).depth_at(vec2(12.5, 1.5)) == 0
 }

@@ -13,8 +13,6 @@ pub fn Grid.new<T: Plain>() -> Grid<T> { Grid { cells: Map() } }
 
 // Adds an item that's to be found from anywhere within `margin` of `segment`.
 pub fn Grid.add(edit self, item: T, segment: Segment, margin: Int) {
-  from item
-
   for_each_cell(segment, margin, cell => @cells.get_or_insert(cell, []).push(item))
 }
 

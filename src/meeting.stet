@@ -5,6 +5,7 @@
 // points, or a ring's aims, are rounded. That makes it the same at every petal, and they all fall
 // on one side of the limit.
 import vectors { Vec2 }
+import ./cut { Mark }
 import ./geometry { Point, Segment }
 import ./grid { Grid }
 import ./sheet { Sheet }
@@ -14,9 +15,6 @@ const limit = 50
 
 // Rounding changes the gap between two cuts by less than this.
 const slack = 10
-
-// A point of a cut: where it's drawn, and where it would be if nothing were rounded.
-pub data Mark { point: Point, exact: Vec2<F64> }
 
 // A straight piece of a cut, which has paper on its left.
 type Stretch { from: Mark, to: Mark }
@@ -33,39 +31,28 @@ type Rim {
   stretches: Grid<Stretch> = Grid(),
 }
 
-pub type Paper { sheet: Sheet = Sheet.new(), cuts: List<List<Mark>> = [] }
-
-pub fn Paper.new() -> Paper { Paper {} }
-
-pub fn Paper.cut(edit self, take marks: List<Mark>) {
-  marks.dedup_by(mark => mark.point)
-  if marks.size < 2 { return }
-  @sheet.cut(marks.map(mark => mark.point))
-  @cuts.push(marks)
-}
-
 // The outline of each hole, as a Sheet gives it, once the narrow gaps have been cut through.
-pub fn Paper.holes(edit self) -> List<List<Point>> {
-  holes = @sheet.holes()
-  rim = @rim(holes.edges)
+pub fn holes(edit sheet: Sheet) -> List<List<Point>> {
+  found = sheet.holes()
+  rim = Rim(sheet, found.edges)
   var is_changed = false
   for (cut, at) in rim.turns {
-    turn = turn_at(@cuts[cut], at)
+    turn = turn_at(sheet.cuts[cut].marks, at)
     for gap in fewest(rim.gaps_from(turn)) {
-      @sheet.branch(cut, gap.to.bridge_from(turn.mark.point))
+      sheet.branch(cut, gap.to.bridge_from(turn.mark.point))
       is_changed = true
     }
   }
 
-  if is_changed { @sheet.holes().outlines } else { holes.outlines }
+  if is_changed { sheet.holes().outlines } else { found.outlines }
 }
 
-fn Paper.rim(self, edges: Set<Segment>) -> Rim {
+fn Rim.new(sheet: Sheet, edges: Set<Segment>) -> Rim {
   var rim = Rim {}, seen = Set<(u64, u64, u64, u64)>()
   for edge in edges {
     // Of two cuts that nearly coincide, rounding may have hidden the one that's really outside.
-    for span in @sheet.spans_beside(edge, slack) {
-      (from, to) = (@cuts[span.cut][span.from], @cuts[span.cut][span.to])
+    for span in sheet.spans_beside(edge, slack) {
+      (from, to) = (sheet.cuts[span.cut].marks[span.from], sheet.cuts[span.cut].marks[span.to])
 
       // A thousand balls may have cut the very same stretch.
       key = (from.exact.x.bits(), from.exact.y.bits(), to.exact.x.bits(), to.exact.y.bits())

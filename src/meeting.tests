@@ -1,19 +1,27 @@
 import random
 import vectors { vec2 }
-import ./enclosure { Cut, Enclosure }
+import ./cut { Cut }
+import ./enclosure { Enclosure, Trace }
 
 // Rounding has moved the whole of each cut, by its shift.
-fn holes_of(paths: [List<Point>], shifts: [(Int, Int)]) -> List<List<Point>> {
-  var paper = Paper.new()
+fn sheet_of(paths: [List<Point>], shifts: [(Int, Int)]) -> Sheet {
+  var sheet = Sheet.new()
   for at, path in paths {
     (dx, dy) = shifts[at]
-    paper.cut(path.map(point => Mark {
+    marks = path.map(point => Mark {
       point: Point { x: point.x + dx, y: point.y + dy },
       exact: vec2(F64(point.x), F64(point.y)),
-    }))
+    })
+
+    sheet.cut(Cut { marks })
   }
 
-  paper.holes()
+  sheet
+}
+
+fn holes_of(paths: [List<Point>], shifts: [(Int, Int)]) -> List<List<Point>> {
+  var sheet = sheet_of(paths, shifts)
+  holes(edit sheet)
 }
 
 fn path_of(points: [(Int, Int)]) -> List<Point> { points.map(((x, y)) => Point { x, y }) }
@@ -49,9 +57,8 @@ test "a gap is measured from the nearer of two cuts, even if it's drawn behind t
 
 test "the paper comes to a point between two cuts that cross" {
   paths = [path_of([(0, 0), (2000, 0)]), path_of([(0, -80), (800, -16), (1200, 16), (2000, 80)])]
-  var plain = Sheet.new()
-  for path in paths { plain.cut(path) }
-  expect holes_of(paths, [(0, 0), (0, 0)]) == plain.holes().outlines
+  unmoved = [(0, 0), (0, 0)]
+  expect holes_of(paths, unmoved) == sheet_of(paths, unmoved).holes().outlines
 }
 
 // Up to a dozen short, jagged cuts in a square centimetre, so that there are many narrow gaps.
@@ -78,7 +85,7 @@ test "what drops out is what would be enclosed if every gap within the limit wer
   var rng = random.new(seed)
   paths = scribbles(edit rng)
   holes = holes_of(paths, paths.map(_ => (rng.between(-3, 3), rng.between(-3, 3))))
-  model = Enclosure(paths.map(path => Cut { path, depth: 1 }), within: 50.001)
+  model = Enclosure(paths.map(path => Trace { path, depth: 1 }), within: 50.001)
   for _ in 0..200 {
     place = vec2(rng.float(), rng.float()) * 1000.0
 

@@ -2,7 +2,7 @@ import html
 import random
 import vectors { vec2 }
 import ./caddie
-import ./enclosure { Cut, Enclosure }
+import ./enclosure { Enclosure, Trace }
 import ./samples
 import ./script
 import ./viewer { Place }
@@ -88,7 +88,7 @@ fn expect_shows_the_stack(source: Str, seed: u64) {
   played = samples.played(source)
   (drawing, layers) = (viewer.view(drawn(source)), stack.layers(played))
   colours = script.parse(source).papers
-  var cuts = List<Cut>(), scores = List<(viewer.Shape, Int)>()
+  var cuts = List<Trace>(), scores = List<(viewer.Shape, Int)>()
   for depth, layer in layers {
     paper = drawing.shapes.filter(shape => shape.ids.has("sheet{depth + 1}"))
     lines = drawing.shapes.filter(shape => shape.get("clip-path") == "url(#left{depth + 1})")
@@ -96,7 +96,7 @@ fn expect_shows_the_stack(source: Str, seed: u64) {
     expect_same_lines(paper[0].outlines[1..], layer.holes)
     expect_same_lines(lines.flat_map(line => line.outlines), layer.scores)
     for line in lines { scores.push((line, depth)) }
-    for path in layer.scores { cuts.push(Cut { path, depth }) }
+    for path in layer.scores { cuts.push(Trace { path, depth }) }
   }
 
   (model, generous) = (Enclosure(cuts), Enclosure.generous(cuts))

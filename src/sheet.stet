@@ -2,14 +2,15 @@
 //
 // We walk round the outside of the cuts, always taking the leftmost way on, as in a maze. That only
 // visits the crossings at the edge of a hole, and none of the many inside it.
+import ./cut { Cut }
 import ./geometry { Corner, Point, Segment }
 import ./grid { Grid }
 
-// Cuts are numbered as they're made. `at` is where a piece ends in its cut's path, and a branch has
-// none.
+// `cut` is its index in the sheet's cuts, and `at` is the index of the mark that it ends at. A
+// branch doesn't end at one.
 type Piece { segment: Segment, cut: Size, at: Size? }
 
-// A piece of a cut, by the places of its ends in the cut's path.
+// A piece of one of the sheet's cuts, by the indexes of the marks at its ends.
 pub data Span { cut: Size, from: Size, to: Size }
 
 pub data Holes {
@@ -18,6 +19,7 @@ pub data Holes {
 }
 
 pub type Sheet {
+  pub readonly cuts: List<Cut> = [],
   leftmost: List<Point> = [],  // of each cut
   pieces: List<Piece> = [],
   grid: Grid<Size> = Grid(),  // the index of each piece
@@ -28,16 +30,19 @@ type Leg { start: Corner, segment: Segment }
 
 pub fn Sheet.new() -> Sheet { Sheet {} }
 
-pub fn Sheet.cut(edit self, path: [Point]) {
-  if path.all(point => point == path[0]) { return }
+// A piece has to have a direction. So of several marks in a row at one point, only the first is
+// kept, and a cut that never leaves its first point isn't kept at all.
+pub fn Sheet.cut(edit self, take cut: Cut) {
+  cut.marks.dedup_by(mark => mark.point)
+  if cut.marks.size < 2 { return }
 
+  path = cut.path()
   for at in 1..path.size {
-    segment = Segment { from: path[at - 1], to: path[at] }
-    if segment.from == segment.to { continue }
-    @add(Piece { segment, cut: @leftmost.size, at })
+    @add(Piece { segment: Segment { from: path[at - 1], to: path[at] }, cut: @cuts.size, at })
   }
 
   @leftmost.push(path.min_by(point => (point.x, point.y)) else panic("the path isn't empty"))
+  @cuts.push(cut)
 }
 
 // Adds a segment that starts on a cut, and counts as part of it.
@@ -58,12 +63,11 @@ fn Sheet.add(edit self, piece: Piece) {
 // The outline of each hole, clockwise. Holes don't touch, and none is inside another. Where a cut
 // encloses nothing, the outline runs out along it and back, as a slit.
 pub fn Sheet.holes(self) -> Holes {
-  var holes = Holes {}, is_done = List.filled(@leftmost.size, false)
+  var holes = Holes {}, is_done = List.filled(@cuts.size, false)
 
   // Going from left to right means that each walk starts outside everything that's left.
-  order = List
-    .filled_by(@leftmost.size, cut => cut)
-    .sorted_by(cut => (@leftmost[cut].x, @leftmost[cut].y))
+  order =
+    List.filled_by(@cuts.size, cut => cut).sorted_by(cut => (@leftmost[cut].x, @leftmost[cut].y))
   for first in order {
     if is_done[first] { continue }
     legs = @walk_round(@leftmost[first], edit is_done)

@@ -1,6 +1,13 @@
+import vectors { vec2 }
+import ./cut { Mark }
+
 fn holes_of(paths: [List<(Int, Int)>]) -> List<List<(Int, Int)>> {
   var sheet = Sheet.new()
-  for path in paths { sheet.cut(path.map(((x, y)) => Point { x, y })) }
+  for path in paths {
+    marks = path.map(((x, y)) => Mark { point: Point { x, y }, exact: vec2(F64(x), F64(y)) })
+    sheet.cut(Cut { marks })
+  }
+
   sheet.holes().outlines.map(hole => hole.map(point => (Int(point.x), Int(point.y))))
 }
 

@@ -2,10 +2,10 @@ import math { tau }
 import random
 import vectors { Vec2, vec2 }
 import ./caddie
-import ./enclosure { Cut, Enclosure }
-import ./flight { Bearing, Bend, Count }
+import ./enclosure { Enclosure, Trace }
+import ./flight { Bearing, Bend, Count, Shot, Ticks }
 import ./ring
-import ./round { Ball }
+import ./round { Ball, Cue, Swing }
 import ./samples
 import ./script
 
@@ -37,6 +37,10 @@ fn winding(outline: [Point], place: Vec2<F64>) -> Int {
   }
 
   turns
+}
+
+fn cut_path(shot: Shot, flown: Ticks) -> List<Point> {
+  Cut(Swing { shot, depth: 1, cue: Cue { line: 1 } }, flown).path()
 }
 
 test "a cut stays within 0.12 mm of the flight, until the ball stops or closes it" (
@@ -166,9 +170,9 @@ test "whatever a ball goes round is missing from its sheets" (shots: List<Shot>,
 // Tries places all over the paper, and within a millimetre of where cuts cross.
 fn expect_only_enclosed_places_drop(source: Str, seed: u64) {
   stack = layers_of(source)
-  var cuts = List<Cut>(), rng = random.new(seed)
+  var cuts = List<Trace>(), rng = random.new(seed)
   for depth, layer in stack {
-    for path in layer.scores { cuts.push(Cut { path, depth }) }
+    for path in layer.scores { cuts.push(Trace { path, depth }) }
   }
 
   (model, generous) = (Enclosure(cuts), Enclosure.generous(cuts))
@@ -201,10 +205,13 @@ test "what drops out when she putts out is just what the cuts enclose" (seed: u6
 }
 
 // Where a ball has been, every tenth of a second. That's within 0.012 mm of its flight.
-fn flight_of(ball: Ball, clock: Ticks) -> Cut {
+fn flight_of(ball: Ball, clock: Ticks) -> Trace {
   end = min(clock - ball.struck_at, ball.swing.shot.petals() * 6000)
-  path = List.filled_by(end.ceil_div(10) + 1, at => point_at(ball.swing.shot, min(at * 10, end)))
-  Cut { path, depth: ball.swing.depth }
+  path = List.filled_by(
+    end.ceil_div(10) + 1,
+    at => cut.nearest_point(ball.swing.shot.position(min(at * 10, end))),
+  )
+  Trace { path, depth: ball.swing.depth }
 }
 
 // This goes by the flights, and knows nothing of how they're drawn.
