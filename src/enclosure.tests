@@ -12,12 +12,12 @@ pub data Trace { path: List<Point>, depth: Int }
 type Stretch { from: Vec2<F64>, to: Vec2<F64>, depth: Int }
 
 // Where two stretches meet, on the sheets that both cut. The way between them leaves the first at
-// `from` and joins the second at `to`, which are the same unless there's a gap.
+// `from` and joins the second at `to`, which are the same unless there's paper between them.
 type Joint { first: Size, second: Size, from: Vec2<F64>, to: Vec2<F64>, depth: Int }
 
 pub type Enclosure { stretches: List<Stretch>, joints: List<Joint> }
 
-// Cuts also meet across any gap that's narrower than `within`.
+// Cuts also meet across any strip that's narrower than `within`.
 pub fn Enclosure.new(cuts: [Trace], within: F64 = 0.0) -> Enclosure {
   var stretches = List<Stretch>(), joints = List<Joint>()
   for cut in cuts {
@@ -39,7 +39,7 @@ pub fn Enclosure.new(cuts: [Trace], within: F64 = 0.0) -> Enclosure {
         continue
       }
 
-      for (from, to) in gaps(one, other) {
+      for (from, to) in bridges(one, other) {
         if (to - from).length() < within { joints.push(Joint { first, second, from, to, depth }) }
       }
     }
@@ -49,7 +49,7 @@ pub fn Enclosure.new(cuts: [Trace], within: F64 = 0.0) -> Enclosure {
   Enclosure { stretches, joints }
 }
 
-// The most that may drop out: a gap of half a millimetre can be drawn a tenth wider.
+// The most that may drop out: a strip of half a millimetre can be drawn a tenth wider.
 pub fn Enclosure.generous(cuts: [Trace]) -> Enclosure { Enclosure(cuts, within: 60.0) }
 
 fn is_well_above(one: Stretch, other: Stretch, margin: F64) -> Bool {
@@ -57,7 +57,7 @@ fn is_well_above(one: Stretch, other: Stretch, margin: F64) -> Bool {
 }
 
 // The shortest way between two stretches that don't meet is one of these.
-fn gaps(one: Stretch, other: Stretch) -> [(Vec2<F64>, Vec2<F64>); 4] {
+fn bridges(one: Stretch, other: Stretch) -> [(Vec2<F64>, Vec2<F64>); 4] {
   [
     (one.from, nearest(other.from, other.to, one.from)),
     (one.to, nearest(other.from, other.to, one.to)),
@@ -127,7 +127,7 @@ pub fn Enclosure.crossings(self) -> List<Vec2<F64>> {
 }
 
 // A hole's corners are rounded to the grid, so this close to a cut, either answer is right. A cut
-// through a gap has its end rounded too.
+// through a strip has its end rounded too.
 pub fn Enclosure.is_on_a_cut(self, place: Vec2<F64>) -> Bool {
   @is_near_a_cut(place, 1.0) or @joints.any(joint => {
     joint.from != joint.to and (nearest(joint.from, joint.to, place) - place).length() < 3.0
@@ -150,7 +150,7 @@ test "three open cuts enclose a triangle, as deep as the shallowest" {
   expect Enclosure(cuts[..2]).depth_at(vec2(2.5, 2.5)) == 0
 }
 
-test "a cut that almost closes encloses its shape, if the gap is narrow enough" {
+test "a cut that almost closes encloses its shape, if the strip is narrow enough" {
   path = [(0, 0), (20, 0), (10, 20), (10, 3)].map(((x, y)) => Point { x, y })
   expect Enclosure([Trace { path, depth: 2 }], within: 3.1).depth_at(vec2(12.5, 1.5)) == 2
   expect Enclosure([Trace { path, depth: 2 }], within: 3.1).depth_at(vec2(8.5, 1.5)) == 0

@@ -42,15 +42,15 @@ fn is_in_a_hole(holes: [List<Point>], place: Vec2<F64>) -> Bool {
   crossings % 2 == 1
 }
 
-test "the limit is half a millimetre before rounding, however the gap is drawn" {
-  (gap, shift) = (each(-4, 0, 50, 51), each(-8, 0, 8))
-  hook = path_of([(100, -100), (100, 500), (500, gap), (900, 500)])
+test "the limit is half a millimetre before rounding, however the strip is drawn" {
+  (width, shift) = (each(-4, 0, 50, 51), each(-8, 0, 8))
+  hook = path_of([(100, -100), (100, 500), (500, width), (900, 500)])
   holes = holes_of([path_of([(0, 0), (1000, 0)]), hook], [(0, 0), (0, shift)])
-  expect is_in_a_hole(holes, vec2(200.5, 100.5)) == (gap <= 50)
+  expect is_in_a_hole(holes, vec2(200.5, 100.5)) == (width <= 50)
 }
 
-test "a gap is measured from the nearer of two cuts, even if it's drawn behind the other" {
-  hooks = [49, 52].map(gap => path_of([(100, -100), (100, 500), (500, gap), (900, 500)]))
+test "a strip is measured from the nearer of two cuts, even if it's drawn behind the other" {
+  hooks = [49, 52].map(width => path_of([(100, -100), (100, 500), (500, width), (900, 500)]))
   holes = holes_of([path_of([(0, 0), (1000, 0)])] + hooks, [(0, 0), (0, 4), (0, -4)])
   expect is_in_a_hole(holes, vec2(200.5, 100.5))
 }
@@ -61,7 +61,7 @@ test "the paper comes to a point between two cuts that cross" {
   expect holes_of(paths, unmoved) == sheet_of(paths, unmoved).holes().outlines
 }
 
-// Up to a dozen short, jagged cuts in a square centimetre, so that there are many narrow gaps.
+// Up to a dozen short, jagged cuts in a square centimetre, so that there are many narrow strips.
 fn scribbles(edit rng: random.Rng) -> List<List<Point>> {
   var paths = List<List<Point>>()
   for _ in 0..rng.between(1, 12) {
@@ -81,7 +81,9 @@ fn scribbles(edit rng: random.Rng) -> List<List<Point>> {
   paths
 }
 
-test "what drops out is what would be enclosed if every gap within the limit were cut" (seed: u64) {
+test "what drops out is what would be enclosed if every strip within the limit were cut" (
+  seed: u64,
+) {
   var rng = random.new(seed)
   paths = scribbles(edit rng)
   holes = holes_of(paths, paths.map(_ => (rng.between(-3, 3), rng.between(-3, 3))))

@@ -107,7 +107,7 @@ fn expect_shows_the_stack(source: Str, seed: u64) {
     place = vec2(angle.cos(), angle.sin()) * (190.0 + rng.float() * 309.0)
     missing = model.depth_at(place * 100.0)
 
-    // The tests of the stack and of meetings cover the places that are behind a narrow gap.
+    // The tests of the stack and of meetings cover the places that are behind a narrow strip.
     if generous.is_on_a_cut(place * 100.0) or generous.depth_at(place * 100.0) != missing {
       continue
     }

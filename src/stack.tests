@@ -339,12 +339,12 @@ test "a ring loses all of its spikes, or none" {
   expect dropped_between_petals("{shot}, swing a ring of {folds}") == List.filled(folds, is_lost)
 }
 
-// The narrowest gap between the loops of two neighbours, when there are this many petals in all.
+// The narrowest strip between the loops of two neighbours, when there are this many petals in all.
 // It's negative if they cross.
-fn gap_between_loops(shot: Shot, petals: Int) -> F64 {
+fn width_between_loops(shot: Shot, petals: Int) -> F64 {
   half_way = clockwise(vec2(1.0, 0.0), tau / F64(2 * petals))
-  gaps = way_out(shot).filter(place => place.y > 0.0).map(place => 2.0 * place.cross(half_way))
-  gaps.min_by(gap => gap) else F64.infinity()
+  widths = way_out(shot).filter(place => place.y > 0.0).map(place => 2.0 * place.cross(half_way))
+  widths.min_by(width => width) else F64.infinity()
 }
 
 // Draws a bend and a ring, and plays it at each length from where its petals are well apart to
@@ -357,8 +357,8 @@ fn expect_even_as_petals_meet(edit rng: random.Rng, petal_counts: [Int], fold_co
     if petals > 70 { continue }
 
     shots = List.filled_by(351, at => Shot { aim: 0, bend, reach: 130 + at })
-    first = shots.partition_point(shot => gap_between_loops(shot, petals) > 1.3)
-    end = shots.partition_point(shot => gap_between_loops(shot, petals) > -0.3)
+    first = shots.partition_point(shot => width_between_loops(shot, petals) > 1.3)
+    end = shots.partition_point(shot => width_between_loops(shot, petals) > -0.3)
     if end <= first { continue }
 
     for shot in shots[first..end] {
@@ -368,9 +368,9 @@ fn expect_even_as_petals_meet(edit rng: random.Rng, petal_counts: [Int], fold_co
       )
       expect dropped == List.filled(petals, dropped[0])
 
-      gap = gap_between_loops(shot, petals)
-      if gap <= 0.0 { expect dropped[0] }
-      if gap > 1.0 { expect not dropped[0] }
+      width = width_between_loops(shot, petals)
+      if width <= 0.0 { expect dropped[0] }
+      if width > 1.0 { expect not dropped[0] }
     }
 
     return
@@ -391,7 +391,7 @@ test "any ring loses the same shapes at every petal, however near they are" (see
   expect_even_as_petals_meet(edit rng, [3, 4, 5, 6, 7, 11], List.filled_by(69, at => 2 + at))
 }
 
-test "a ring whose gaps are right on the limit loses every spike or none" {
+test "a ring whose strips are right on the limit loses every spike or none" {
   dropped = dropped_between_petals("hook it 91 for 10 petals, give it 377, swing a ring of 22")
   expect dropped == List.filled(110, dropped[0])
 }
