@@ -17,6 +17,10 @@ const limit = 50
 // Rounding changes the width of a strip by less than this.
 const slack = 10
 
+// One strip only counts as narrower than another by this much, which is far more than any error in
+// the floats that measure them.
+const clearly_narrower = 1.0
+
 // A straight piece of a cut, which has paper on its left.
 type Stretch { from: Mark, to: Mark }
 
@@ -92,10 +96,9 @@ fn Rim.strips_from(self, vertex: Vertex) -> List<Strip> {
 // A strip is only cut where it's narrowest, which is where one side juts towards the other. So the
 // paper still comes to a point between two cuts that cross.
 fn Vertex.strip_to(self, other: Stretch) -> Strip? {
-  (along, apart) = (other.to.exact - other.from.exact, @mark.exact - other.from.exact)
-  juts = @is_end or @sides.all(side => along.cross(side.exact - @mark.exact) <= 0.0)
-  if not juts { return none }
+  if not @juts_towards(other) { return none }
 
+  (along, apart) = (other.to.exact - other.from.exact, @mark.exact - other.from.exact)
   across = along * (apart.dot(along) / along.length_squared()).clamp(0.0, 1.0) - apart
   if across.length() > F64(limit) { return none }
 
@@ -104,16 +107,32 @@ fn Vertex.strip_to(self, other: Stretch) -> Strip? {
   if has_met { none } else { Strip { across, to } }
 }
 
-// Among crowded cuts, a vertex has many strips. We leave one whose far end is clearly nearer to a
-// shorter one's than to the vertex, since the narrower strip between those ends gets closed too.
+// Whether its cut comes no nearer to `other` on either side of it, or else ends here.
+fn Vertex.juts_towards(self, other: Stretch) -> Bool {
+  @is_end or @sides.all(side => other.is_no_nearer_after(side.exact - @mark.exact))
+}
+
+// Whether a step on the paper beside it goes further from it, or along it. The paper is on its
+// left, and with y pointing down, that's where a cross product is negative.
+fn Stretch.is_no_nearer_after(self, step: Vec2<F64>) -> Bool {
+  (@to.exact - @from.exact).cross(step) <= 0.0
+}
+
+// Among crowded cuts, a vertex has many strips, and most of them needn't be cut.
 fn fewest(take strips: List<Strip>) -> List<Strip> {
   strips.sort_by(strip => strip.across.length())
   var kept = List<Strip>()
   for strip in strips {
-    if kept.all(shorter => (strip.across - shorter.across).length() + 1.0 > strip.across.length()) {
-      kept.push(strip)
-    }
+    if not kept.any(narrower => narrower.stands_in_for(strip)) { kept.push(strip) }
   }
 
   kept
+}
+
+// If the far sides of a vertex's two strips are nearer to each other than `wider` is wide, the
+// strip between them gets cut too, and so `wider` needn't be. That only holds if it's really
+// narrower, or two strips of one width could each be left for the other.
+fn Strip.stands_in_for(self, wider: Strip) -> Bool {
+  between_far_sides = (wider.across - @across).length()
+  between_far_sides + clearly_narrower <= wider.across.length()
 }
