@@ -20,7 +20,7 @@ pub fn lines(played: Round) -> List<Text> {
   }
 
   closest: Text = if played.shave is some(shave) {
-    "Closest shave: {millimetres(shave.gap)} mm at {clock_face(shave.tick)}, by {describe(played, shave.ball)}."
+    "Closest shave: {millimetres(shave.clearance)} mm at {clock_face(shave.tick)}, by {describe(played, shave.ball)}."
   } else {
     "Nothing came near her."
   }

@@ -48,7 +48,7 @@ test "the line that's named launched the oldest ball that's touching her" (seed:
   frozen = played(samples.frozen(seed))
   hit = frozen.hit else panic("the sample is frozen")
   spaces = List.filled_by(frozen.balls.size, ball => space(frozen, ball, hit.during, frozen.clock))
-  culprit = spaces.find_where(gap => gap <= 0) else panic("something is touching her")
+  culprit = spaces.find_where(clearance => clearance <= 0) else panic("something is touching her")
   expect lines(frozen)[0] == "Fore! She was hit by {named(frozen, culprit)}"
   expect lines(frozen)[1].ends_with("in the swing on line {frozen.balls.size + 1}.")
 }
@@ -64,8 +64,8 @@ test "the shave that's reported is the least of all the spaces in all her swings
     }
   }
 
-  (gap, tick, _, closest) = spaces.min() else panic("the sample has two balls or more")
+  (clearance, tick, _, closest) = spaces.min() else panic("the sample has two balls or more")
   expect lines(finished)[1]
-    == "Closest shave: {(F64(gap) / 1000.0).to_fixed(3)} mm "
+    == "Closest shave: {(F64(clearance) / 1000.0).to_fixed(3)} mm "
       + "at {clock_face(tick)}, by {named(finished, closest)}"
 }

@@ -75,10 +75,10 @@ fn tee() -> Html {
 fn face(played: Round) -> Html {
   shave = played.shave else return "{head}{visor(brim: "L25-5Q27-2 23-1.8")}"
 
-  strip = polyline(curl(shave.gap))
+  spiral = polyline(curl(shave.clearance))
   """
     {head}{visor(brim: "L15-8l2.5 3.2L25-4Q27-2 23-1.8")}
-    <g id="curl" fill="none"><path d="M{strip}" stroke-width="2.6"/><path d="M{strip}" stroke="{visor_colour}" stroke-width="1.6"/></g>
+    <g id="curl" fill="none"><path d="M{spiral}" stroke-width="2.6"/><path d="M{spiral}" stroke="{visor_colour}" stroke-width="1.6"/></g>
     """
 }
 
@@ -88,8 +88,8 @@ fn visor(brim: Str) -> Html {
 
 // A strip that peels off the tip of the brim and winds inwards. The closer the shave, the more
 // turns it has, from one for a wide miss to two for a hair's breadth.
-fn curl(gap: Int) -> List<Vec2<F64>> {
-  turns = 1.0 + 1.0 / (1.0 + F64(gap) / 5000.0)
+fn curl(clearance: Int) -> List<Vec2<F64>> {
+  turns = 1.0 + 1.0 / (1.0 + F64(clearance) / 5000.0)
   radius = 1.0 + 5.0 * turns
   List.filled_by(61, step => {
     along = F64(step) / 60.0

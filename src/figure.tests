@@ -29,8 +29,8 @@ fn length(strip: [Vec2<F64>]) -> F64 {
   total
 }
 
-test "a closer shave leaves a longer curl" (gap: u16) {
-  expect length(curl(gap)) > length(curl(Int(gap) + 100))
+test "a closer shave leaves a longer curl" (clearance: u16) {
+  expect length(curl(clearance)) > length(curl(Int(clearance) + 100))
 }
 
 fn view_of(source: Str) -> List<Shape> { viewer.view(scene_of(source)).shapes }
@@ -81,10 +81,10 @@ test "the curl in the picture hangs from her visor, and is shorter after each wi
   var longest = F64.infinity()
   for seconds in shaves {
     shapes = view_of(shaved_after(seconds))
-    strips = shapes.filter(shape => shape.ids.has("curl")).map(shape => shape.outlines[0])
-    expect shapes.any(shape => shape.get("fill") == visor_colour and shape.covers(strips[0][0]))
-    expect length(strips[0]) < longest - 1.0
-    longest = length(strips[0])
+    spirals = shapes.filter(shape => shape.ids.has("curl")).map(shape => shape.outlines[0])
+    expect shapes.any(shape => shape.get("fill") == visor_colour and shape.covers(spirals[0][0]))
+    expect length(spirals[0]) < longest - 1.0
+    longest = length(spirals[0])
   }
 }
 

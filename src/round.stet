@@ -20,14 +20,15 @@ pub data Cue { line: Int, via: List<Int> = [] }
 pub data Swing { shot: Shot, depth: Depth, cue: Cue, folds: Count = 1, step: Size = 0 }
 pub data Ball { swing: Swing, struck_at: Ticks }
 
-// How near a ball came to her at one moment. `ball` is its index, and `gap` is in micrometres.
-pub data Approach { ball: Size, tick: Ticks, gap: Int }
+// How near a ball came to her at one moment. `ball` is its index, and `clearance` is in
+// micrometres.
+pub data Approach { ball: Size, tick: Ticks, clearance: Int }
 
 // The ball that hit her, and the swing that she never finished.
 pub data Hit { ball: Size, during: Swing }
 
 // How a wait for a gap ends.
-pub type Gap = found | not_in_time | not_ever
+pub type WaitOutcome = found | not_in_time | not_ever
 
 pub type Round {
   pub readonly balls: List<Ball> = [],
@@ -39,7 +40,7 @@ pub type Round {
 
   // In the swings that she has finished, nothing touched her or came closer than the closest shave.
   claim (@shave is none) == (@balls.size < 2)
-  claim if @shave is some(shave) { shave.gap > 0 and kept_away(@balls, shave.gap) }
+  claim if @shave is some(shave) { shave.clearance > 0 and kept_away(@balls, shave.clearance) }
 
   // The closest shave really happened, and of equal shaves it's the first.
   claim if @shave is some(shave) {
@@ -51,21 +52,23 @@ pub type Round {
   // If she's been hit, the clock has stopped with that ball touching her, and no older one.
   claim if @hit is some(hit) {
     hit.ball < @balls.size
-      and gap(@balls[hit.ball], hit.during.shot, @clock) <= 0
-      and every older in 0..hit.ball { gap(@balls[older], hit.during.shot, @clock) > 0 }
+      and clearance(@balls[hit.ball], hit.during.shot, @clock) <= 0
+      and every older in 0..hit.ball { clearance(@balls[older], hit.during.shot, @clock) > 0 }
   }
 
 // The space between her and a ball at `tick`, if she's on her feet to play `shot`.
-fn gap(ball: Ball, shot: Shot, tick: Int) -> Int { gap_from(golfer.stance(shot), ball, tick) }
+fn clearance(ball: Ball, shot: Shot, tick: Int) -> Int {
+  clearance_from(golfer.stance(shot), ball, tick)
+}
 
-fn gap_from(stance: Bearing, ball: Ball, tick: Int) -> Int {
+fn clearance_from(stance: Bearing, ball: Ball, tick: Int) -> Int {
   golfer.clearance(ball.swing.shot.position(tick - ball.struck_at, up: stance))
 }
 
 // Whether every ball stays at least `margin` from her, from `start` up to `end`.
 spec fn stays_away(balls: [Ball], shot: Shot, start: Int, end: Int, margin: Int) -> Bool {
   every tick in start..end {
-    every ball in balls { gap(ball, shot, tick) >= margin }
+    every ball in balls { clearance(ball, shot, tick) >= margin }
   }
 }
 
@@ -86,7 +89,7 @@ spec fn kept_away(balls: [Ball], margin: Int) -> Bool {
   every later in 0..balls.size {
     every earlier in 0..later {
       every tick in balls[later].struck_at - swing_ticks..=balls[later].struck_at {
-        gap(balls[earlier], balls[later].swing.shot, tick) >= margin
+        clearance(balls[earlier], balls[later].swing.shot, tick) >= margin
       }
     }
   }
@@ -95,7 +98,7 @@ spec fn kept_away(balls: [Ball], margin: Int) -> Bool {
 // Whether the shave's ball was at that distance at that moment, as she played ball `during`.
 spec fn has_happened(balls: [Ball], shave: Approach, during: Int) -> Bool {
   balls[during].struck_at - swing_ticks <= shave.tick <= balls[during].struck_at
-    and gap(balls[shave.ball], balls[during].swing.shot, shave.tick) == shave.gap
+    and clearance(balls[shave.ball], balls[during].swing.shot, shave.tick) == shave.clearance
 }
 
 // Whether no ball came as close in an earlier swing or at an earlier moment, and no older ball did
@@ -107,7 +110,7 @@ spec fn is_first(balls: [Ball], shave: Approach, during: Int) -> Bool {
         if later < during
             or tick < shave.tick
             or (later == during and tick == shave.tick and earlier < shave.ball) {
-          gap(balls[earlier], balls[later].swing.shot, tick) > shave.gap
+          clearance(balls[earlier], balls[later].swing.shot, tick) > shave.clearance
         }
       }
     }
@@ -120,12 +123,12 @@ fn nearest_approach(balls: [Ball], shot: Shot, start: Ticks) -> Approach? {
   claim if result is some(near) {
     near.ball < balls.size
       and start <= near.tick <= start + swing_ticks
-      and near.gap == gap(balls[near.ball], shot, near.tick)
+      and near.clearance == clearance(balls[near.ball], shot, near.tick)
   }
 
   claim if result is some(near) {
-    if near.gap > 0 {
-      is_clear(balls, shot, start, near.gap)
+    if near.clearance > 0 {
+      is_clear(balls, shot, start, near.clearance)
     } else {
       stays_away(balls, shot, start, near.tick, 1)
     }
@@ -133,23 +136,23 @@ fn nearest_approach(balls: [Ball], shot: Shot, start: Ticks) -> Approach? {
 
   // A tie goes to the earlier moment, and then to the older ball.
   claim if result is some(near) {
-    stays_away(balls, shot, start, near.tick, near.gap + 1)
-      and every older in 0..near.ball { gap(balls[older], shot, near.tick) > near.gap }
+    stays_away(balls, shot, start, near.tick, near.clearance + 1)
+      and every older in 0..near.ball { clearance(balls[older], shot, near.tick) > near.clearance }
   }
 
   end = start + swing_ticks + 1  // just after the swing's last moment
   first = balls.first() else return none
-  var nearest = Approach { ball: 0, tick: start, gap: gap(first, shot, start) }
-  if nearest.gap <= 0 { return nearest }
+  var nearest = Approach { ball: 0, tick: start, clearance: clearance(first, shot, start) }
+  if nearest.clearance <= 0 { return nearest }
   stance = golfer.stance(shot)
   for tick in start..end {
-    invariant stays_away(balls, shot, start, tick, nearest.gap)
+    invariant stays_away(balls, shot, start, tick, nearest.clearance)
 
     for index, ball in balls {
-      invariant every seen in balls[..index] { gap(seen, shot, tick) >= nearest.gap }
+      invariant every seen in balls[..index] { clearance(seen, shot, tick) >= nearest.clearance }
 
-      space = gap_from(stance, ball, tick)
-      if space < nearest.gap { nearest = Approach { ball: index, tick, gap: space } }
+      space = clearance_from(stance, ball, tick)
+      if space < nearest.clearance { nearest = Approach { ball: index, tick, clearance: space } }
       if space <= 0 { return nearest }
     }
   }
@@ -186,17 +189,17 @@ pub fn Round.swing(edit self, swing: Swing) {
     @shave is some(shave)
       and shave.ball < @balls.size
       and old @clock <= shave.tick <= @clock
-      and shave.gap == gap(@balls[shave.ball], swing.shot, shave.tick)
+      and shave.clearance == clearance(@balls[shave.ball], swing.shot, shave.tick)
   }
 
   if nearest_approach(@balls, swing.shot, @clock) is some(near) {
-    if near.gap <= 0 {
+    if near.clearance <= 0 {
       @clock = near.tick
       @hit = Hit { ball: near.ball, during: swing }
       return
     }
 
-    if @shave is not some(closest) or near.gap < closest.gap { @shave = near }
+    if @shave is not some(closest) or near.clearance < closest.clearance { @shave = near }
   }
 
   @clock += swing_ticks
@@ -226,7 +229,7 @@ fn Round.seconds_to_repeat(self) -> Int? {
 }
 
 // Waits for as few whole seconds as will make it safe to play `shot`, if that's under six hours.
-pub fn Round.wait_for_gap(edit self, shot: Shot) -> Gap {
+pub fn Round.wait_for_gap(edit self, shot: Shot) -> WaitOutcome {
   proved require @hit is none
 
   claim @balls == old @balls and @shave == old @shave and @hit is none
@@ -249,7 +252,7 @@ pub fn Round.wait_for_gap(edit self, shot: Shot) -> Gap {
     invariant @clock + seconds * ticks_per_second <= Int.max_value()
 
     start = @clock + seconds * ticks_per_second
-    if nearest_approach(@balls, shot, start) is not some(near) or near.gap > 0 {
+    if nearest_approach(@balls, shot, start) is not some(near) or near.clearance > 0 {
       @clock = start
       return :found
     }
@@ -284,7 +287,7 @@ proof fn stays_full(balls: [Ball], shot: Shot, start: Int, period: Int, seconds:
     spec sooner = start + (seconds - period) * ticks_per_second
     prove every tick in sooner..=sooner + swing_ticks {
       every ball in balls {
-        gap(ball, shot, tick) == gap(ball, shot, tick + period * ticks_per_second)
+        clearance(ball, shot, tick) == clearance(ball, shot, tick + period * ticks_per_second)
       }
     } by {
       flight.retraces(ball.swing.shot, tick - ball.struck_at, period / 60, golfer.stance(shot))

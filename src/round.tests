@@ -37,7 +37,7 @@ test "a swing that ends just in time is a close shave" {
   touch = two_swings(11_500).clock
   round = two_swings(touch - 201)
   expect round.hit is none
-  expect round.shave is some(shave) and shave.tick == touch - 1 and 0 < shave.gap < 200
+  expect round.shave is some(shave) and shave.tick == touch - 1 and 0 < shave.clearance < 200
   expect two_swings(touch - 200).hit is not none
 }
 
@@ -108,8 +108,8 @@ test "of equal shaves, the first counts" {
 test "if she stands up into two balls, the older is blamed, even if the other is closer" {
   var round = two_swings(0)
   round.wait(11_630)
-  gaps = round.balls.map(ball => gap(ball, swing_at(0).shot, round.clock))
-  expect gaps[1] < gaps[0] <= 0
+  clearances = round.balls.map(ball => clearance(ball, swing_at(0).shot, round.clock))
+  expect clearances[1] < clearances[0] <= 0
 
   round.swing(swing_at(0))
   expect round.hit == Hit { ball: 0, during: swing_at(0) } and round.clock == 11_830
@@ -170,8 +170,11 @@ test "the sky repeats when every ball's petals come round together" {
 test "low balls fill the sky, and there's only said to be no gap ever if it repeats in six hours" {
   set_time_limit(120s)
 
-  (counts, verdict) =
-    each<(List<flight.Count>, Gap)>(([], :not_ever), ([7], :not_ever), ([7, 52], :not_in_time))
+  (counts, verdict) = each<(List<flight.Count>, WaitOutcome)>(
+    ([], :not_ever),
+    ([7], :not_ever),
+    ([7, 52], :not_in_time),
+  )
   var round = sky_of(counts)
   var swing = Swing { ..swing_at(0), shot: Shot { aim: 0, bend: Bend.whole(0), reach: 130 } }
   var outcome = round.wait_for_gap(swing.shot)
