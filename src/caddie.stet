@@ -1,7 +1,7 @@
 // Follows a script step by step, until it ends or a ball hits her.
 import ./flight { Bearing, Bend, Count, Degrees, Reach, Shot, bearing_of }
 import ./murmur { Mistake }
-import ./ring
+import ./ring { Slot }
 import ./round { Cue, Depth, Round, Swing }
 import ./script { Amount, Script, Step }
 
@@ -41,8 +41,9 @@ type Caddie {
 }
   claim is_within_limits(@round) and 0 <= @turns <= max_turns
 
-// A swing that's called for: where it was said, how many petals its shot has, and its ring's count.
-spec data Call { cue: Cue, petals: Int, folds: Int = 1 }
+// A swing that's called for: where it was said, how many petals its shot has, and if it's in a ring
+// of 2 or more, that ring's count.
+spec data Call { cue: Cue, petals: Count, folds: Count? = none }
 
 // The swings that have been called for so far, in order, and the bend and the count that stand.
 spec data Said { calls: List<Call> = [], bend: Int = 0, count: Count? = none }
@@ -69,10 +70,7 @@ spec fn said_after(
     :bend_for(:exactly(bend), count) => Said { ..said, bend, count }
     :bend_for(:changed_by(change), count) => Said { ..said, bend: said.bend + change, count }
     :swing => Said { ..said, calls: said.calls + [call] }
-    :swing_ring(folds) => Said {
-      ..said,
-      calls: said.calls + copies(Call { ..call, folds }, folds / petals_said(said).gcd(folds)),
-    }
+    :swing_ring(folds) => Said { ..said, calls: said.calls + ring_of(folds, call) }
     :repeat(times, repeated) => times_over(said, times, routines, repeated, via, nesting + 1)
     :play(routine) =>
       said_after(said, routines, routines.get(routine) else [], [step.line] + via, nesting + 1)
@@ -101,6 +99,14 @@ spec fn times_over(
   )
 }
 
+spec fn ring_of(folds: Count, call: Call) -> [Call] {
+  copies(in_ring_of(folds, call), folds / call.petals.gcd(folds))
+}
+
+spec fn in_ring_of(folds: Count, call: Call) -> Call {
+  if folds >= 2 { Call { ..call, folds } } else { call }
+}
+
 spec fn copies(call: Call, count: Int) -> [Call] {
   if count <= 0 { [] } else { copies(call, count - 1) + [call] }
 }
@@ -123,7 +129,7 @@ spec fn turns_in(routines: [List<Step>], steps: [Step], nesting: Int) -> Int {
 }
 
 spec fn call_of(swing: Swing) -> Call {
-  Call { cue: swing.cue, petals: swing.shot.petals(), folds: swing.folds }
+  Call { cue: swing.cue, petals: swing.shot.petals(), folds: swing.in_ring?.folds }
 }
 
 // Each swing that she has begun, including one that a hit cut short.
@@ -142,8 +148,8 @@ spec fn Caddie.heard(self) -> Said {
   Said { calls: begun(@round), bend: @bend.value, count: @petals }
 }
 
-spec fn Caddie.next_call(self, line: Int, folds: Int) -> Call {
-  Call { cue: Cue { line, via: @via.reversed() }, petals: petals_said(@heard()), folds }
+spec fn Caddie.next_call(self, line: Int) -> Call {
+  Call { cue: Cue { line, via: @via.reversed() }, petals: petals_said(@heard()) }
 }
 
 // Whether she has followed the calls, and unless she's been hit, has the same bend and count.
@@ -174,7 +180,7 @@ pub fn play(plan: Script) -> Round {
   // Unless she's hit, every figure has closed, or if she putts out, every ring's.
   claim if succeeds and result.hit is none {
     every ball in result.balls {
-      if not plan.putts_out or ball.swing.folds > 1 {
+      if not plan.putts_out or ball.swing.in_ring is not none {
         result.clock - ball.struck_at >= ball.swing.shot.petals() * flight.pass_ticks
       }
     }
@@ -247,7 +253,7 @@ fn Caddie.follow(edit self, routines: [List<Step>], steps: [Step], nesting: Int)
         @petals = petals
       }
       :reach(amount) => @reach.change(amount, line)
-      :swing => @swing(line, folds: 1, step: 0)
+      :swing => @swing(line, in_ring: none)
       :swing_ring(folds) => @swing_ring(folds, line)
       :wait(ticks) if ticks <= last_tick - @round.clock => @round.wait(ticks)
       :wait(_) => fail Mistake { line, message: "that's longer than my watch can count" }
@@ -284,16 +290,16 @@ fn Caddie.shot(self) -> Shot {
   Shot { aim: @aim, bend, reach }
 }
 
-fn Caddie.swing(edit self, line: Int, folds: Count, step: Size) {
+fn Caddie.swing(edit self, line: Int, in_ring: Slot?) {
   proved require @round.hit is none
 
   claim if succeeds {
-    begun(@round) == begun(old @round) + [@next_call(line, folds)]
+    begun(@round) == begun(old @round) + [Call { ..@next_call(line), folds: in_ring?.folds }]
   }
 
   depth = Depth.of(@depth.value)
     else fail @depth.mistake("the bag only runs from the driver down to the wedge")
-  swing = Swing { shot: @shot(), depth, cue: Cue { line, via: @via.reversed() }, folds, step }
+  swing = Swing { shot: @shot(), depth, cue: Cue { line, via: @via.reversed() }, in_ring }
   @check_room(swing)
   @round.swing(swing)
   @between = ring.between(@aim, swing.shot.petals())
@@ -306,21 +312,18 @@ fn Caddie.swing_ring(edit self, folds: Count, line: Int) {
   claim @round.hit is none
   claim @via == old @via and @turns == old @turns and @bend == old @bend and @petals == old @petals
   claim if succeeds {
-    @aim == old @aim
-      and begun(@round)
-        == begun(old @round)
-          + copies(@next_call(line, folds), folds / petals_said(@heard()).gcd(folds))
+    @aim == old @aim and begun(@round) == begun(old @round) + ring_of(folds, @next_call(line))
   }
 
   first = @shot()
   aims = ring.aims(first.aim, folds, first.petals())
   for done, aim in aims {
     invariant @round.hit is none
-    invariant begun(@round) == begun(old @round) + copies(@next_call(line, folds), done)
+    invariant begun(@round) == begun(old @round) + copies(in_ring_of(folds, @next_call(line)), done)
 
     @aim = aim
     @wait_for_gap(line)
-    @swing(line, folds, step: done)
+    @swing(line, ring.slot(folds, done))
   }
 
   @aim = first.aim

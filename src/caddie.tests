@@ -196,7 +196,7 @@ fn Model.exact_bend(self) -> Bend {
   Bend { laps, petals }
 }
 
-fn Model.obey(edit self, order: Order, cue: Cue, in_ring_of: Few = 1, step: Size = 0) {
+fn Model.obey(edit self, order: Order, cue: Cue, in_ring: Slot? = none) {
   if @is_refused or @round.hit is not none { return }
   if order is :hook(_) | :slice(_) | :straight { @petals = none }
   if order is :hook_for(_, petals) | :slice_for(petals) { @petals = petals }
@@ -228,14 +228,14 @@ fn Model.obey(edit self, order: Order, cue: Cue, in_ring_of: Few = 1, step: Size
       @is_refused = (order is :swing_in_a_gap and @round.wait_for_gap(shot) is not :found)
         or @petals_since(0) + shot.petals() > 10_000
       if @is_refused { return }
-      @round.swing(Swing { shot, depth: @depth, cue, folds: in_ring_of, step })
+      @round.swing(Swing { shot, depth: @depth, cue, in_ring })
       @last_played = (@aim, shot.petals())
     }
     :ring(folds) => {
       (first, earlier) = (@aim, @round.balls.size)
       for at in 0..folds {
         @aim = first + share_of(36_000 * at, folds)
-        @obey(:swing_in_a_gap, cue, in_ring_of: folds, step: at)
+        @obey(:swing_in_a_gap, cue, if folds > 1 { Slot { folds, index: at } } else { none })
         if @is_refused { return }
         if @petals_since(earlier) % folds == 0 { break }
       }
@@ -368,7 +368,7 @@ test "a ring waits for its gaps, even if a swing would have been hit" {
   expect (ringed.clock, ringed.shave, ringed.hit) == (by_hand.clock, by_hand.shave, by_hand.hit)
   expect ringed.balls.map(ball => round.Ball {
     ..ball,
-    swing: Swing { ..ball.swing, folds: 1, step: 0 },
+    swing: Swing { ..ball.swing, in_ring: none },
   }) == by_hand.balls
 }
 

@@ -2,7 +2,6 @@
 import vectors { Vec2, vec2 }
 import ./flight { Shot, Ticks, pass_ticks }
 import ./geometry { Point }
-import ./ring
 import ./round { Swing }
 
 // A cut is drawn straight between marks half a second apart, which keeps it within 0.12 mm of the
@@ -20,7 +19,7 @@ pub fn Cut.new(swing: Swing, flown: Ticks) -> Cut {
   claim traces(result.path(), swing.shot, flown)
 
   end = min(flown, swing.shot.petals() * pass_ticks)
-  angle = ring.unrounding(swing.step, swing.folds).to_radians()
+  angle = (swing.in_ring?.unrounding() else 0.0).to_radians()
   unrounding = vec2(angle.cos(), angle.sin())
   marks = List.filled_by(end.ceil_div(ticks_per_segment) + 1, at => {
     place = swing.shot.position(min(at * ticks_per_segment, end))

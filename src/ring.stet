@@ -1,6 +1,14 @@
 // The sums for a ring: copies of one shot, spaced so that their pattern repeats around her.
 import ./flight { Bearing, Count, turned }
 
+// A shot's place in a ring of `folds`, in which `index` shots come before it.
+pub data Slot { folds: Count, index: Size } where folds >= 2
+
+// A ring of 1 has no pattern to repeat, so its shot is like any that's played by itself.
+pub fn slot(folds: Count, index: Size) -> Slot? {
+  if folds == 1 { none } else { Slot { folds, index } }
+}
+
 // The aim of each shot in a ring of `folds`. They're each measured from the first, so that their
 // rounding doesn't add up.
 pub fn aims(first: Bearing, folds: Count, petals: Count) -> List<Bearing> {
@@ -14,10 +22,9 @@ pub fn aims(first: Bearing, folds: Count, petals: Count) -> List<Bearing> {
   List.filled_by(shots, at => turned(first, at, folds))
 }
 
-// How far clockwise of its rounded aim a ring's shot would be, if the ring were exactly even. It's
-// in degrees, and `step` is its place in `aims`.
-pub fn unrounding(step: Size, folds: Count) -> F64 {
-  360.0 * F64(step) / F64(folds) - F64(turned(0, step, folds)) / 100.0
+// How many degrees clockwise of its rounded aim the shot would be, if the ring were exactly even.
+pub fn Slot.unrounding(self) -> F64 {
+  360.0 * F64(@index) / F64(@folds) - F64(turned(0, @index, @folds)) / 100.0
 }
 
 // The aim that's half way from `first` to the next petal, when `petals` are spaced evenly.
@@ -38,9 +45,10 @@ expect aims(0, 7, 1) == [0, 5143, 10_286, 15_429, 20_571, 25_714, 30_857]
 expect aims(0, 64, 16) == [0, 563, 1125, 1688]  // Halves go clockwise.
 
 test "without its rounding, a ring is exactly even" (first: Bearing, folds: Count) {
-  for step, aim in aims(first, folds, 1) {
-    degrees = F64((aim - first).floor_mod(36_000)) / 100.0 + unrounding(step, folds)
-    expect (degrees * F64(folds)).is_near(360.0 * F64(step), 1e-9)
+  for index, aim in aims(first, folds, 1) {
+    unrounding = slot(folds, index)?.unrounding() else 0.0
+    degrees = F64((aim - first).floor_mod(36_000)) / 100.0 + unrounding
+    expect (degrees * F64(folds)).is_near(360.0 * F64(index), 1e-9)
   }
 }
 

@@ -1,6 +1,7 @@
 // A round in play: the balls in the air, the clock, and whether anything has hit her.
-import ./flight { Bearing, Count, Shot, Ticks, pass_ticks, ticks_per_second }
+import ./flight { Bearing, Shot, Ticks, pass_ticks, ticks_per_second }
 import ./golfer
+import ./ring { Slot }
 
 // She's on her feet for a second, and ducks as the ball leaves. A swing includes both its first
 // moment and its last, so two in a row share one.
@@ -15,9 +16,8 @@ pub type Depth = Int where 1 <= it <= 10
 // The line that said "swing", and the lines that played the routines around it, innermost first.
 pub data Cue { line: Int, via: List<Int> = [] }
 
-// `folds` is the count of the ring that it's part of, and `step` is how many of that ring's shots
-// came before it. A swing by itself is a ring of 1.
-pub data Swing { shot: Shot, depth: Depth, cue: Cue, folds: Count = 1, step: Size = 0 }
+// `in_ring` is none for a swing by itself.
+pub data Swing { shot: Shot, depth: Depth, cue: Cue, in_ring: Slot? = none }
 pub data Ball { swing: Swing, struck_at: Ticks }
 
 // How near a ball came to her at one moment. `ball` is its index, and `clearance` is in
@@ -304,7 +304,7 @@ pub fn Round.finish(edit self, putts_out: Bool = false) {
     @clock == old @clock
   } else {
     every ball in @balls {
-      if not putts_out or ball.swing.folds > 1 {
+      if not putts_out or ball.swing.in_ring is not none {
         @clock - ball.struck_at >= ball.swing.shot.petals() * pass_ticks
       }
     }
@@ -313,13 +313,13 @@ pub fn Round.finish(edit self, putts_out: Bool = false) {
   // The clock never goes back, and she waits no longer than the last of those figures takes.
   claim @clock >= old @clock
   claim @clock == old @clock or any ball in @balls {
-    (not putts_out or ball.swing.folds > 1)
+    (not putts_out or ball.swing.in_ring is not none)
       and @clock - ball.struck_at == ball.swing.shot.petals() * pass_ticks
   }
 
   if @hit is not none { return }
   for ball in @balls {
-    if putts_out and ball.swing.folds == 1 { continue }
+    if putts_out and ball.swing.in_ring is none { continue }
     @clock = max(@clock, ball.struck_at + ball.swing.shot.petals() * pass_ticks)
   }
 }
