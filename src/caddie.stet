@@ -1,4 +1,5 @@
 // Follows a script step by step, until it ends or a ball hits her.
+import ./calls { Call, Said, begun, has_followed, petals_said, said_after, times_over, turns_in }
 import ./flight { Bearing, Bend, Count, Degrees, Reach, Shot, bearing_of }
 import ./murmur { Mistake }
 import ./ring { Slot }
@@ -40,122 +41,6 @@ type Caddie {
   turns: Int = 0,       // how many times repeats have gone round, and routines been played
 }
   claim is_within_limits(@round) and 0 <= @turns <= max_turns
-
-// A swing that's called for: where it was said, how many petals its shot has, and if it's in a ring
-// of 2 or more, that ring's count.
-spec data Call { cue: Cue, petals: Count, folds: Count? = none }
-
-// The swings that have been called for so far, in order, and the bend and the count that stand.
-spec data Said { calls: List<Call> = [], bend: Int = 0, count: Count? = none }
-
-// What has been said after `steps` too, with repeats, routines and rings written out. `via` is
-// innermost first, as in a cue.
-spec fn said_after(
-  start: Said,
-  routines: [List<Step>],
-  steps: [Step],
-  via: [Int],
-  nesting: Int,
-) -> Said {
-  claim start.calls.is_prefix_of(result.calls)
-  decreases (script.max_nesting + 1 - nesting, 0, steps.size)
-
-  step = steps.last() else return start
-  if nesting > script.max_nesting or via.size > script.max_nesting { return start }
-  said = said_after(start, routines, steps[..steps.size - 1], via, nesting)
-  call = Call { cue: Cue { line: step.line, via }, petals: petals_said(said) }
-  match step.action {
-    :bend(:exactly(bend)) => Said { ..said, bend, count: none }
-    :bend(:changed_by(change)) => Said { ..said, bend: said.bend + change }
-    :bend_for(:exactly(bend), count) => Said { ..said, bend, count }
-    :bend_for(:changed_by(change), count) => Said { ..said, bend: said.bend + change, count }
-    :swing => Said { ..said, calls: said.calls + [call] }
-    :swing_ring(folds) => Said { ..said, calls: said.calls + ring_of(folds, call) }
-    :repeat(times, repeated) => times_over(said, times, routines, repeated, via, nesting + 1)
-    :play(routine) =>
-      said_after(said, routines, routines.get(routine) else [], [step.line] + via, nesting + 1)
-    else => said
-  }
-}
-
-spec fn times_over(
-  start: Said,
-  times: Int,
-  routines: [List<Step>],
-  steps: [Step],
-  via: [Int],
-  nesting: Int,
-) -> Said {
-  claim start.calls.is_prefix_of(result.calls)
-  decreases (script.max_nesting + 1 - nesting, times, 0)
-
-  if times <= 0 or nesting > script.max_nesting { return start }
-  said_after(
-    times_over(start, times - 1, routines, steps, via, nesting),
-    routines,
-    steps,
-    via,
-    nesting,
-  )
-}
-
-spec fn ring_of(folds: Count, call: Call) -> [Call] {
-  copies(in_ring_of(folds, call), folds / call.petals.gcd(folds))
-}
-
-spec fn in_ring_of(folds: Count, call: Call) -> Call {
-  if folds >= 2 { Call { ..call, folds } } else { call }
-}
-
-spec fn copies(call: Call, count: Int) -> [Call] {
-  if count <= 0 { [] } else { copies(call, count - 1) + [call] }
-}
-
-spec fn petals_said(said: Said) -> Count {
-  said.count else (360 / (180 + said.bend).floor_mod(360).gcd(360))
-}
-
-// How many times `steps` call for a repeat to go round, or a routine to be played.
-spec fn turns_in(routines: [List<Step>], steps: [Step], nesting: Int) -> Int {
-  decreases (script.max_nesting + 1 - nesting, steps.size)
-
-  step = steps.last() else return 0
-  if nesting > script.max_nesting { return 0 }
-  turns_in(routines, steps[..steps.size - 1], nesting) + match step.action {
-    :repeat(times, repeated) => max(times, 0) * (1 + turns_in(routines, repeated, nesting + 1))
-    :play(routine) => 1 + turns_in(routines, routines.get(routine) else [], nesting + 1)
-    else => 0
-  }
-}
-
-spec fn call_of(swing: Swing) -> Call {
-  Call { cue: swing.cue, petals: swing.shot.petals(), folds: swing.in_ring?.folds }
-}
-
-// Each swing that she has begun, including one that a hit cut short.
-spec fn begun(played: Round) -> [Call] {
-  finished = played.balls.map(ball => call_of(ball.swing))
-  if played.hit is some(hit) { finished + [call_of(hit.during)] } else { finished }
-}
-
-// Whether she has played all of these swings in order, or else all up to the one that she was hit
-// in.
-spec fn has_followed(played: Round, calls: [Call]) -> Bool {
-  if played.hit is none { begun(played) == calls } else { begun(played).is_prefix_of(calls) }
-}
-
-spec fn Caddie.heard(self) -> Said {
-  Said { calls: begun(@round), bend: @bend.value, count: @petals }
-}
-
-spec fn Caddie.next_call(self, line: Int) -> Call {
-  Call { cue: Cue { line, via: @via.reversed() }, petals: petals_said(@heard()) }
-}
-
-// Whether she has followed the calls, and unless she's been hit, has the same bend and count.
-spec fn Caddie.is_up_to(self, said: Said) -> Bool {
-  if @round.hit is none { @heard() == said } else { has_followed(@round, said.calls) }
-}
 
 // Whether the round is no bigger than README.md allows, counting a swing that a hit cut short.
 spec fn is_within_limits(played: Round) -> Bool {
@@ -226,8 +111,8 @@ fn Caddie.follow(edit self, routines: [List<Step>], steps: [Step], nesting: Int)
       @turns == old @turns + turns_in(routines, steps[..at], nesting)
     }
 
-    proof calls_for_more(at_start, routines, steps, at, via, nesting)
-    proof calls_for_more(at_start, routines, steps, at + 1, via, nesting)
+    proof calls.steps_go_on(at_start, routines, steps, at, via, nesting)
+    proof calls.steps_go_on(at_start, routines, steps, at + 1, via, nesting)
     spec so_far = said_after(at_start, routines, steps[..at], via, nesting)
     spec turns_so_far = @turns
     prove steps[..at + 1][..at] == steps[..at]
@@ -265,7 +150,7 @@ fn Caddie.follow(edit self, routines: [List<Step>], steps: [Step], nesting: Int)
 
         @count_turn(line)
         @follow(routines, repeated, nesting + 1)
-        proof repeats_go_on(so_far, done + 1, times, routines, repeated, via, nesting + 1)
+        proof calls.repeats_go_on(so_far, done + 1, times, routines, repeated, via, nesting + 1)
         if @round.hit is not none { return }
       }
       :play(routine) => {
@@ -312,14 +197,15 @@ fn Caddie.swing_ring(edit self, folds: Count, line: Int) {
   claim @round.hit is none
   claim @via == old @via and @turns == old @turns and @bend == old @bend and @petals == old @petals
   claim if succeeds {
-    @aim == old @aim and begun(@round) == begun(old @round) + ring_of(folds, @next_call(line))
+    @aim == old @aim and begun(@round) == begun(old @round) + calls.ring_of(folds, @next_call(line))
   }
 
   first = @shot()
   aims = ring.aims(first.aim, folds, first.petals())
   for done, aim in aims {
     invariant @round.hit is none
-    invariant begun(@round) == begun(old @round) + copies(in_ring_of(folds, @next_call(line)), done)
+    invariant begun(@round)
+      == begun(old @round) + calls.copies(calls.in_ring_of(folds, @next_call(line)), done)
 
     @aim = aim
     @wait_for_gap(line)
@@ -378,38 +264,16 @@ fn Caddie.count_turn(edit self, line: Int) {
   @turns += 1
 }
 
-// A hit can end a round part way through its steps, or a repeat. These two say that the swings up
-// to there are the start of all that were called for.
-proof fn calls_for_more(
-  start: Said,
-  routines: [List<Step>],
-  steps: [Step],
-  done: Int,
-  via: [Int],
-  nesting: Int,
-) {
-  require 0 <= done <= steps.size
-
-  claim said_after(start, routines, steps[..done], via, nesting).calls
-    .is_prefix_of(said_after(start, routines, steps, via, nesting).calls)
-  decreases steps.size
-
-  if done < steps.size {
-    calls_for_more(start, routines, steps[..steps.size - 1], done, via, nesting)
-  }
+// What she has heard so far, in the terms of calls.stet.
+spec fn Caddie.heard(self) -> Said {
+  Said { calls: begun(@round), bend: @bend.value, count: @petals }
 }
 
-proof fn repeats_go_on(
-  start: Said,
-  done: Int,
-  times: Int,
-  routines: [List<Step>],
-  steps: [Step],
-  via: [Int],
-  nesting: Int,
-) {
-  require done <= times
+spec fn Caddie.next_call(self, line: Int) -> Call {
+  Call { cue: Cue { line, via: @via.reversed() }, petals: petals_said(@heard()) }
+}
 
-  claim times_over(start, done, routines, steps, via, nesting).calls
-    .is_prefix_of(times_over(start, times, routines, steps, via, nesting).calls)
+// Whether she has followed the calls, and unless she's been hit, has the same bend and count.
+spec fn Caddie.is_up_to(self, said: Said) -> Bool {
+  if @round.hit is none { @heard() == said } else { has_followed(@round, said.calls) }
 }
