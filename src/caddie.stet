@@ -1,18 +1,11 @@
 // Follows a script step by step, until it ends or a ball hits her.
 import ./calls { Call, Said, begun, has_followed, petals_said, said_after, times_over, turns_in }
 import ./flight { Bearing, Bend, Count, Degrees, Reach, Shot, bearing_of }
+import ./limits { is_within_limits }
 import ./murmur { Mistake }
 import ./ring { Slot }
 import ./round { Cue, Depth, Round, Swing }
 import ./script { Amount, Script, Step }
-
-// The waits may add up to this much, which leaves the clock room for every swing after them.
-const last_tick = Int.max_value() / 2
-
-// A round that's any bigger is refused. Petals are what make a picture large.
-const max_misses = 1000
-const max_petals = 10_000
-const max_turns = 1_000_000
 
 // A setting's range isn't checked until a shot needs it, so that a loop's last "club down" is
 // harmless. `line` is where it was last changed.
@@ -40,17 +33,7 @@ type Caddie {
   via: List<Int> = [],  // the lines that played the routines we're in, outermost first
   turns: Int = 0,       // how many times repeats have gone round, and routines been played
 }
-  claim is_within_limits(@round) and 0 <= @turns <= max_turns
-
-// Whether the round is no bigger than README.md allows, counting a swing that a hit cut short.
-spec fn is_within_limits(played: Round) -> Bool {
-  petals = played.balls.sum(ball => ball.swing.shot.petals())
-  if played.hit is some(hit) {
-    played.balls.size + 1 <= 1000 and petals + hit.during.shot.petals() <= 10_000
-  } else {
-    played.balls.size <= 1000 and petals <= 10_000
-  }
-}
+  claim is_within_limits(@round) and 0 <= @turns <= limits.max_turns
 
 pub fn play(plan: Script) -> Round {
   claim if succeeds { is_within_limits(result) }
@@ -118,7 +101,7 @@ fn Caddie.follow(edit self, routines: [List<Step>], steps: [Step], nesting: Int)
     prove steps[..at + 1][..at] == steps[..at]
     if @round.hit is not none { return }
     line = step.line
-    if nesting > script.max_nesting { fail Mistake { line, message: script.too_deep } }
+    limits.check_nesting(nesting, line)
 
     match step.action {
       :aim_at(bearing) => @aim = bearing
@@ -140,8 +123,10 @@ fn Caddie.follow(edit self, routines: [List<Step>], steps: [Step], nesting: Int)
       :reach(amount) => @reach.change(amount, line)
       :swing => @swing(line, in_ring: none)
       :swing_ring(folds) => @swing_ring(folds, line)
-      :wait(ticks) if ticks <= last_tick - @round.clock => @round.wait(ticks)
-      :wait(_) => fail Mistake { line, message: "that's longer than my watch can count" }
+      :wait(ticks) => {
+        limits.check_wait(@round.clock, ticks, line)
+        @round.wait(ticks)
+      }
       :wait_for_gap => @wait_for_gap(line)
       :repeat(times, repeated) => for done in 0..times {
         invariant @via == old @via and @round.hit is none
@@ -185,7 +170,7 @@ fn Caddie.swing(edit self, line: Int, in_ring: Slot?) {
   depth = Depth.of(@depth.value)
     else fail @depth.mistake("the bag only runs from the driver down to the wedge")
   swing = Swing { shot: @shot(), depth, cue: Cue { line, via: @via.reversed() }, in_ring }
-  @check_room(swing)
+  limits.check_swing(@round, swing)
   @round.swing(swing)
   @between = ring.between(@aim, swing.shot.petals())
 }
@@ -232,35 +217,8 @@ fn Caddie.wait_for_gap(edit self, line: Int) {
   }
 }
 
-fn Caddie.check_room(self, swing: Swing) {
-  line = swing.cue.line
-  if @round.balls.size >= max_misses {
-    fail Mistake {
-      line,
-      message: "a round may have {max_misses.with_commas()} misses, and this swing is one too many",
-    }
-  }
-
-  petals = swing.shot.petals()
-  total = @round.balls.sum(ball => ball.swing.shot.petals()) + petals
-  if total > max_petals {
-    fail Mistake {
-      line,
-      message: "a round may have {max_petals.with_commas()} petals, and this shot's bend makes "
-        + "{petals.with_noun("petal", "petals")}, which comes to {total.with_commas()}",
-    }
-  }
-}
-
 fn Caddie.count_turn(edit self, line: Int) {
-  if @turns >= max_turns {
-    fail Mistake {
-      line,
-      message: "repeats may go round, and routines be played, "
-        + "{max_turns.with_commas()} times between them",
-    }
-  }
-
+  limits.check_turn(@turns, line)
   @turns += 1
 }
 
