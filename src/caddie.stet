@@ -7,34 +7,6 @@ import ./ring { Slot }
 import ./round { Cue, Depth, Round, Swing }
 import ./script { Amount, Script, Step }
 
-// A setting's range isn't checked until a shot needs it, so that a loop's last "club down" is
-// harmless. `line` is where it was last changed.
-type Setting { value: Int, line: Int = 1 }
-
-fn Setting.change(edit self, amount: Amount, line: Int) {
-  @line = line
-  @value = match amount {
-    :exactly(value) => value
-    :changed_by(change) =>
-      @value.checked_add(change) else fail @mistake("that's more than I can count")
-  }
-}
-
-fn Setting.mistake(self, message: Str) -> Mistake { Mistake { line: @line, message } }
-
-type Caddie {
-  round: Round = Round.new(),
-  aim: Bearing = 0,
-  between: Bearing? = none,  // the aim between the petals of the last swing or ring
-  depth: Setting = Setting { value: 1 },
-  bend: Setting = Setting { value: 0 },
-  petals: Count? = none,  // if they were asked for by number
-  reach: Setting = Setting { value: 400 },
-  via: List<Int> = [],  // the lines that played the routines we're in, outermost first
-  turns: Int = 0,       // how many times repeats have gone round, and routines been played
-}
-  claim is_within_limits(@round) and 0 <= @turns <= limits.max_turns
-
 pub fn play(plan: Script) -> Round {
   claim if succeeds { is_within_limits(result) }
   claim if succeeds and result.hit is none { turns_in(plan.routines, plan.steps, 0) <= 1_000_000 }
@@ -73,6 +45,35 @@ pub fn putting_out_only_stops_the_clock(plan: Script) -> Bool {
     and early.clock <= late.clock
 }
 
+type Caddie {
+  round: Round = Round.new(),
+  aim: Bearing = 0,
+  between: Bearing? = none,  // the aim between the petals of the last swing or ring
+  depth: Setting = Setting { value: 1 },
+  bend: Setting = Setting { value: 0 },
+  petals: Count? = none,  // if they were asked for by number
+  reach: Setting = Setting { value: 400 },
+  via: List<Int> = [],  // the lines that played the routines we're in, outermost first
+  turns: Int = 0,       // how many times repeats have gone round, and routines been played
+}
+  claim is_within_limits(@round) and 0 <= @turns <= limits.max_turns
+
+// A setting's range isn't checked until a shot needs it, so that a loop's last "club down" is
+// harmless. `line` is where it was last changed.
+type Setting { value: Int, line: Int = 1 }
+
+fn Setting.change(edit self, amount: Amount, line: Int) {
+  @line = line
+  @value = match amount {
+    :exactly(value) => value
+    :changed_by(change) =>
+      @value.checked_add(change) else fail @mistake("that's more than I can count")
+  }
+}
+
+fn Setting.mistake(self, message: Str) -> Mistake { Mistake { line: @line, message } }
+
+// Obeys each step in order, until a ball hits her.
 fn Caddie.follow(edit self, routines: [List<Step>], steps: [Step], nesting: Int) {
   proved require @round.hit is none, 0 <= @via.size <= nesting
 
@@ -88,63 +89,99 @@ fn Caddie.follow(edit self, routines: [List<Step>], steps: [Step], nesting: Int)
   spec via = @via.reversed()
   spec at_start = @heard()
   for at, step in steps {
-    invariant @via == old @via
-    invariant @is_up_to(said_after(at_start, routines, steps[..at], via, nesting))
-    invariant if @round.hit is none {
-      @turns == old @turns + turns_in(routines, steps[..at], nesting)
-    }
+    invariant @via == old @via and @round.hit is none
+    invariant @heard() == said_after(at_start, routines, steps[..at], via, nesting)
+    invariant @turns == old @turns + turns_in(routines, steps[..at], nesting)
 
-    proof calls.steps_go_on(at_start, routines, steps, at, via, nesting)
     proof calls.steps_go_on(at_start, routines, steps, at + 1, via, nesting)
-    spec so_far = said_after(at_start, routines, steps[..at], via, nesting)
-    spec turns_so_far = @turns
     prove steps[..at + 1][..at] == steps[..at]
+    limits.check_nesting(nesting, step.line)
+    @obey(routines, step, nesting)
     if @round.hit is not none { return }
-    line = step.line
-    limits.check_nesting(nesting, line)
+  }
+}
 
-    match step.action {
-      :aim_at(bearing) => @aim = bearing
-      :turn(angle) => @aim = bearing_of(@aim + angle)
-      :aim_between => @aim = @between else fail Mistake {
-        line,
-        message: "there are no petals to aim between until she has swung",
-      }
-      :pick(club) => @depth.change(:exactly(club.depth), line)
-      :change_club(deeper_by) => @depth.change(:changed_by(deeper_by), line)
-      :bend(amount) => {
-        @bend.change(amount, line)
-        if amount is :exactly(_) { @petals = none }
-      }
-      :bend_for(amount, petals) => {
-        @bend.change(amount, line)
-        @petals = petals
-      }
-      :reach(amount) => @reach.change(amount, line)
-      :swing => @swing(line, in_ring: none)
-      :swing_ring(folds) => @swing_ring(folds, line)
-      :wait(ticks) => {
-        limits.check_wait(@round.clock, ticks, line)
-        @round.wait(ticks)
-      }
-      :wait_for_gap => @wait_for_gap(line)
-      :repeat(times, repeated) => for done in 0..times {
-        invariant @via == old @via and @round.hit is none
-        invariant @heard() == times_over(so_far, done, routines, repeated, via, nesting + 1)
-        invariant @turns == turns_so_far + done * (1 + turns_in(routines, repeated, nesting + 1))
+fn Caddie.obey(edit self, routines: [List<Step>], step: Step, nesting: Int) {
+  proved require @round.hit is none, 0 <= @via.size <= nesting <= script.max_nesting
 
-        @count_turn(line)
-        @follow(routines, repeated, nesting + 1)
-        proof calls.repeats_go_on(so_far, done + 1, times, routines, repeated, via, nesting + 1)
-        if @round.hit is not none { return }
-      }
-      :play(routine) => {
-        @count_turn(line)
-        @via.push(line)
-        @follow(routines, routines[routine], nesting + 1)
-        @via.pop()
-      }
+  claim if succeeds {
+    @via == old @via
+      and @is_up_to(
+        calls.said_after_step((old self).heard(), routines, step, @via.reversed(), nesting)
+      )
+  }
+
+  claim if succeeds and @round.hit is none {
+    @turns == old @turns + calls.turns_in_step(routines, step, nesting)
+  }
+
+  line = step.line
+  match step.action {
+    :aim_at(bearing) => @aim = bearing
+    :turn(angle) => @aim = bearing_of(@aim + angle)
+    :aim_between => @aim = @between
+      else fail Mistake { line, message: "there are no petals to aim between until she has swung" }
+    :pick(club) => @depth.change(:exactly(club.depth), line)
+    :change_club(deeper_by) => @depth.change(:changed_by(deeper_by), line)
+    :bend(amount) => {
+      @bend.change(amount, line)
+      if amount is :exactly(_) { @petals = none }
     }
+    :bend_for(amount, petals) => {
+      @bend.change(amount, line)
+      @petals = petals
+    }
+    :reach(amount) => @reach.change(amount, line)
+    :swing => @swing(line, in_ring: none)
+    :swing_ring(folds) => @swing_ring(folds, line)
+    :wait(ticks) => {
+      limits.check_wait(@round.clock, ticks, line)
+      @round.wait(ticks)
+    }
+    :wait_for_gap => @wait_for_gap(line)
+    :repeat(times, steps) => @repeat(times, routines, steps, line, nesting + 1)
+    :play(routine) => {
+      @count_turn(line)
+      @via.push(line)
+      @follow(routines, routines[routine], nesting + 1)
+      @via.pop()
+    }
+  }
+}
+
+// Follows `steps` that many times, or until a ball hits her.
+fn Caddie.repeat(
+  edit self,
+  times: Int,
+  routines: [List<Step>],
+  steps: [Step],
+  line: Int,
+  nesting: Int,
+) {
+  proved require @round.hit is none, 0 <= @via.size <= nesting
+
+  claim if succeeds {
+    @via == old @via
+      and @is_up_to(
+        times_over((old self).heard(), times, routines, steps, @via.reversed(), nesting)
+      )
+  }
+
+  claim if succeeds and @round.hit is none {
+    @turns == old @turns + max(times, 0) * (1 + turns_in(routines, steps, nesting))
+  }
+
+  spec via = @via.reversed()
+  spec at_start = @heard()
+  for done in 0..times {
+    invariant @via == old @via and @round.hit is none
+    invariant @heard() == times_over(at_start, done, routines, steps, via, nesting)
+    invariant @turns == old @turns + done * (1 + turns_in(routines, steps, nesting))
+
+    proof calls.repeats_go_on(at_start, done + 1, times, routines, steps, via, nesting)
+    @count_turn(line)
+    @follow(routines, steps, nesting)
+    if @round.hit is not none { return }
   }
 }
 

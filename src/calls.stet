@@ -25,8 +25,22 @@ pub spec fn said_after(
   decreases (script.max_nesting + 1 - nesting, 0, steps.size)
 
   step = steps.last() else return start
-  if nesting > script.max_nesting or via.size > script.max_nesting { return start }
-  said = said_after(start, routines, steps[..steps.size - 1], via, nesting)
+  if nesting > script.max_nesting { return start }
+  earlier = said_after(start, routines, steps[..steps.size - 1], via, nesting)
+  said_after_step(earlier, routines, step, via, nesting)
+}
+
+pub spec fn said_after_step(
+  said: Said,
+  routines: [List<Step>],
+  step: Step,
+  via: [Int],
+  nesting: Int,
+) -> Said {
+  claim said.calls.is_prefix_of(result.calls)
+  decreases (script.max_nesting + 1 - nesting, 0, 0)
+
+  if nesting > script.max_nesting or via.size > script.max_nesting { return said }
   call = Call { cue: Cue { line: step.line, via }, petals: petals_said(said) }
   match step.action {
     :bend(:exactly(bend)) => Said { ..said, bend, count: none }
@@ -121,7 +135,14 @@ pub spec fn turns_in(routines: [List<Step>], steps: [Step], nesting: Int) -> Int
 
   step = steps.last() else return 0
   if nesting > script.max_nesting { return 0 }
-  turns_in(routines, steps[..steps.size - 1], nesting) + match step.action {
+  turns_in(routines, steps[..steps.size - 1], nesting) + turns_in_step(routines, step, nesting)
+}
+
+pub spec fn turns_in_step(routines: [List<Step>], step: Step, nesting: Int) -> Int {
+  decreases (script.max_nesting + 1 - nesting, 0)
+
+  if nesting > script.max_nesting { return 0 }
+  match step.action {
     :repeat(times, repeated) => max(times, 0) * (1 + turns_in(routines, repeated, nesting + 1))
     :play(routine) => 1 + turns_in(routines, routines.get(routine) else [], nesting + 1)
     else => 0
