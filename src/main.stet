@@ -48,34 +48,37 @@ fn play_and_draw(source: Str) -> (Round, Text) uses nothing {
   (played, svg)
 }
 
-fn would_overwrite_round(options: Options, source: Str) -> Bool {
-  out = options.out?.path() else return false
-  if options.round is some(round) and io.is_same_file(round.path(), out) { return true }
-
-  // A round that comes down a pipe has no name, so we know its file by what's in it.
-  if source.is_empty() or io.stat(out) is not some(stat) { return false }
-  stat.kind is :file and stat.size == source.size and io.read(out) == source.bytes
-}
-
 // These are written as streams, even if the shell has sent them to a file.
 const standard_streams = ["/dev/stdout", "/dev/stderr", "/dev/fd/1", "/dev/fd/2"]
 
 const picture_openings = ["<svg", "<?xml"]
 
-// Anything but a picture may be a round, and so may a file that we aren't allowed to read.
-fn would_overwrite_other_work(options: Options) -> Bool {
-  out = options.out else return false
-  if standard_streams.has(out.text()) { return false }
-  stat = io.stat(out.path()) else return false
-  if stat.kind is not :file or stat.size == 0 { return false }
+// Why the picture mustn't go where -o says, or none if it may. The round that's being played comes
+// first, since it has a message of its own, and is spared even if it's empty or behind a stream.
+fn overwrite_refusal(options: Options, source: Str) -> Refusal? {
+  out = try options.out
+  path = out.path()
+  if options.round is some(round) and io.is_same_file(round.path(), path) { return :is_also_output }
 
-  file = io.open(out.path()) catch io.Error { reason: :denied, .. } { return true }
-  not picture_openings.any(opening => file.read_exact(0, opening.size) == opening.bytes)
+  // Only an ordinary file with something in it has anything to lose.
+  stat = try io.stat(path)
+  if stat.kind is not :file or stat.size == 0 { return none }
+
+  // A round that comes down a pipe has no name, so we know its file by what's in it.
+  if stat.size == source.size and io.read(path) == source.bytes { return :is_also_output }
+
+  // Anything but a picture may be another round.
+  if standard_streams.has(out.text()) or begins_as_picture(path) { none } else { :not_a_picture }
+}
+
+// It's false for a file that we aren't allowed to read.
+fn begins_as_picture(path: Path) -> Bool {
+  file = io.open(path) catch io.Error { reason: :denied, .. } { return false }
+  picture_openings.any(opening => file.read_exact(0, opening.size) == opening.bytes)
 }
 
 fn save(options: Options, source: Str, svg: Str) {
-  if would_overwrite_round(options, source) { fail Refusal.is_also_output }
-  if would_overwrite_other_work(options) { fail Refusal.not_a_picture }
+  if overwrite_refusal(options, source) is some(refusal) { fail refusal }
   io.save_or_print(options.out?.path(), add => add(svg))
 }
 
