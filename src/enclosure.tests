@@ -1,5 +1,5 @@
 // A second way to find what cuts enclose, for other modules' tests. It shares nothing with
-// sheet.stet, and unlike the flood fill there, it can follow curves.
+// sheet.stet, and unlike the flood fill in sheet.tests, it can follow curves.
 //
 // A place is enclosed if some loop along the cuts crosses the line due east of it an odd number of
 // times. Lengths are in hundredths of a millimetre.

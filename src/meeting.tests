@@ -2,6 +2,7 @@ import random
 import vectors { vec2 }
 import ./cut { Cut }
 import ./enclosure { Enclosure, Trace }
+import ./outlines { is_in_a_hole }
 
 // Rounding has moved the whole of each cut, by its shift.
 fn sheet_of(paths: [List<Point>], shifts: [(Int, Int)]) -> Sheet {
@@ -26,33 +27,17 @@ fn holes_of(paths: [List<Point>], shifts: [(Int, Int)]) -> List<List<Point>> {
 
 fn path_of(points: [(Int, Int)]) -> List<Point> { points.map(((x, y)) => Point { x, y }) }
 
-fn is_in_a_hole(holes: [List<Point>], place: Vec2<F64>) -> Bool {
-  var crossings = 0
-  for hole in holes {
-    for at, point in hole {
-      next = hole[(at + 1) % hole.size]
-      (from, to) =
-        (vec2(F64(point.x), F64(point.y)) - place, vec2(F64(next.x), F64(next.y)) - place)
-      if (from.y > 0.0) != (to.y > 0.0) and (from.cross(to) > 0.0) == (to.y > 0.0) {
-        crossings += 1
-      }
-    }
-  }
-
-  crossings % 2 == 1
-}
-
 test "the limit is half a millimetre before rounding, however the strip is drawn" {
   (width, shift) = (each(-4, 0, 50, 51), each(-8, 0, 8))
   hook = path_of([(100, -100), (100, 500), (500, width), (900, 500)])
   holes = holes_of([path_of([(0, 0), (1000, 0)]), hook], [(0, 0), (0, shift)])
-  expect is_in_a_hole(holes, vec2(200.5, 100.5)) == (width <= 50)
+  expect is_in_a_hole(holes, vec2(2.005, 1.005)) == (width <= 50)
 }
 
 test "a strip is measured from the nearer of two cuts, even if it's drawn behind the other" {
   hooks = [49, 52].map(width => path_of([(100, -100), (100, 500), (500, width), (900, 500)]))
   holes = holes_of([path_of([(0, 0), (1000, 0)])] + hooks, [(0, 0), (0, 4), (0, -4)])
-  expect is_in_a_hole(holes, vec2(200.5, 100.5))
+  expect is_in_a_hole(holes, vec2(2.005, 1.005))
 }
 
 test "the paper comes to a point between two cuts that cross" {
@@ -93,6 +78,6 @@ test "what drops out is what would be enclosed if every strip within the limit w
 
     // A sliver that's narrower than the limit may stay, if it's held at its wide end.
     if model.is_near_a_cut(place, 40.0) { continue }
-    expect is_in_a_hole(holes, place) == (model.depth_at(place) == 1)
+    expect is_in_a_hole(holes, place / 100.0) == (model.depth_at(place) == 1)
   }
 }

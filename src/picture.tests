@@ -3,9 +3,10 @@ import random
 import vectors { vec2 }
 import ./caddie
 import ./enclosure { Enclosure, Trace }
+import ./outlines { Place, places_of }
 import ./samples
 import ./script
-import ./viewer { Place }
+import ./viewer
 
 fn drawn(source: Str) -> Text {
   plan = script.parse(source)
@@ -72,14 +73,10 @@ test "the whole paper is in view, with the scorecard below it" {
   expect baselines.size == 3 and baselines.all(y => 530.0 < y < top + height)
 }
 
-fn in_millimetres(path: [Point]) -> List<Place> {
-  path.map(point => vec2(F64(point.x), F64(point.y)) / 100.0)
-}
-
 fn expect_same_lines(drawn: [List<Place>], wanted: [List<Point>]) {
   expect drawn.map(line => line.size) == wanted.map(line => line.size)
   for index, line in wanted {
-    for at, place in in_millimetres(line) { expect (drawn[index][at] - place).length() < 1e-6 }
+    for at, place in places_of(line) { expect (drawn[index][at] - place).length() < 1e-6 }
   }
 }
 

@@ -1,14 +1,19 @@
 import vectors { vec2 }
 import ./cut { Mark }
+import ./outlines { is_in_a_hole, place_of }
 
-fn holes_of(paths: [List<(Int, Int)>]) -> List<List<(Int, Int)>> {
+fn outlines_of(paths: [List<(Int, Int)>]) -> List<List<Point>> {
   var sheet = Sheet.new()
   for path in paths {
     marks = path.map(((x, y)) => Mark { point: Point { x, y }, exact: vec2(F64(x), F64(y)) })
     sheet.cut(Cut { marks })
   }
 
-  sheet.holes().outlines.map(hole => hole.map(point => (Int(point.x), Int(point.y))))
+  sheet.holes().outlines
+}
+
+fn holes_of(paths: [List<(Int, Int)>]) -> List<List<(Int, Int)>> {
+  outlines_of(paths).map(hole => hole.map(point => (Int(point.x), Int(point.y))))
 }
 
 fn square(low: Int, high: Int) -> List<(Int, Int)> {
@@ -55,10 +60,10 @@ test "three open cuts drop the triangle between them" {
 // often overlap and meet, and flooding the triangles from outside says exactly which ones stay.
 const board = 5
 
-type Place = Int where 0 <= it <= board
+type OnBoard = Int where 0 <= it <= board
 type Heading = Int where 0 <= it < 8
-data Stroke { heading: Heading, length: Place }
-data Doodle { x: Place, y: Place, strokes: List<Stroke> }
+data Stroke { heading: Heading, length: OnBoard }
+data Doodle { x: OnBoard, y: OnBoard, strokes: List<Stroke> }
 
 const compass = [(1, 0), (1, 1), (0, 1), (-1, 1), (-1, 0), (-1, -1), (0, -1), (1, -1)]
 
@@ -100,33 +105,19 @@ fn flood(walls: Set<(Int, Int)>) -> Set<(Int, Int, Int, Int)> {
 // cells.
 fn sheared(x: Int, y: Int, shear: Int) -> (Int, Int) { (x * 31 + y * shear - 900, y * 17 - 500) }
 
-fn is_in_a_hole(holes: [List<(Int, Int)>], place: (Int, Int)) -> Bool {
-  (x, y) = place
-  var crossings = 0
-  for hole in holes {
-    for at, (x1, y1) in hole {
-      (x2, y2) = hole[(at + 1) % hole.size]
-      if (y1 > y) != (y2 > y) and F64(x1) + F64((y - y1) * (x2 - x1)) / F64(y2 - y1) > F64(x) {
-        crossings += 1
-      }
-    }
-  }
-
-  crossings % 2 == 1
-}
-
 fn expect_same_as_flood(doodles: [Doodle], shear: Int) {
   var walls = Set<(Int, Int)>(), paths = List<List<(Int, Int)>>()
   for doodle in doodles {
     paths.push(draw(doodle, edit walls).map(((x, y)) => sheared(x, y, shear)))
   }
 
-  (holes, stays) = (holes_of(paths), flood(walls))
+  (holes, stays) = (outlines_of(paths), flood(walls))
   for x in 6..board * 12 by 12 {
     for y in 6..board * 12 by 12 {
       for (dx, dy) in [(1, 0), (0, 1), (-1, 0), (0, -1)] {
-        expect is_in_a_hole(holes, sheared(x + 4 * dx, y + 4 * dy, shear))
-          != stays.has((x, y, dx, dy))
+        (across, down) = sheared(x + 4 * dx, y + 4 * dy, shear)
+        place = place_of(Point { x: across, y: down })
+        expect is_in_a_hole(holes, place) != stays.has((x, y, dx, dy))
       }
     }
   }

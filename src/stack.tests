@@ -4,6 +4,7 @@ import vectors { Vec2, vec2 }
 import ./caddie
 import ./enclosure { Enclosure, Trace }
 import ./flight { Bearing, Bend, Count, Shot, Ticks }
+import ./outlines { clockwise, depth_at, goes_round, place_of }
 import ./ring
 import ./round { Ball, Cue, Swing }
 import ./samples
@@ -11,32 +12,14 @@ import ./script
 
 fn layers_of(source: Str) -> List<Layer> { layers(caddie.play(script.parse(source))) }
 
-fn millimetres(point: Point) -> Vec2<F64> { vec2(F64(point.x), F64(point.y)) / 100.0 }
-
 // In square millimetres.
 fn area(outline: [Point]) -> F64 {
   var twice = 0.0
   for at, point in outline {
-    twice += millimetres(point).cross(millimetres(outline[(at + 1) % outline.size]))
+    twice += place_of(point).cross(place_of(outline[(at + 1) % outline.size]))
   }
 
   twice / 2.0
-}
-
-// How many sheets are missing at a place, in millimetres.
-fn depth_at(stack: [Layer], x: F64, y: F64) -> Int {
-  stack.count(layer => layer.holes.any(hole => winding(hole, vec2(x, y)) != 0))
-}
-
-fn winding(outline: [Point], place: Vec2<F64>) -> Int {
-  var turns = 0
-  for at, point in outline {
-    (from, to) = (millimetres(point) - place, millimetres(outline[(at + 1) % outline.size]) - place)
-    if from.y <= 0.0 and to.y > 0.0 and from.cross(to) > 0.0 { turns += 1 }
-    if to.y <= 0.0 and from.y > 0.0 and from.cross(to) < 0.0 { turns -= 1 }
-  }
-
-  turns
 }
 
 fn cut_path(shot: Shot, flown: Ticks) -> List<Point> {
@@ -50,9 +33,9 @@ test "a cut stays within 0.12 mm of the flight, until the ball stops or closes i
   path = cut_path(shot, flown)
   end = min(Int(flown), shot.petals() * 6000)
   expect path.size == end.ceil_div(50) + 1
-  expect (millimetres(path[path.size - 1]) - shot.position(end)).length() < 0.01
+  expect (place_of(path[path.size - 1]) - shot.position(end)).length() < 0.01
   for at in 0..end / 50 {
-    middle = (millimetres(path[at]) + millimetres(path[at + 1])) / 2.0
+    middle = (place_of(path[at]) + place_of(path[at + 1])) / 2.0
     expect (middle - shot.position(at * 50 + 25)).length() < 0.12
   }
 }
@@ -144,8 +127,8 @@ fn expect_cuts_end_at_the_clock(played: Round) {
     (shot, age) = (ball.swing.shot, played.clock - ball.struck_at)
     end = shot.position(if age < shot.petals() * 6000 { age } else { 0 })
     expect stack[ball.swing.depth].scores.any(path => {
-      (millimetres(path[0]) - shot.position(0)).length() < 0.01
-        and (millimetres(path[path.size - 1]) - end).length() < 0.01
+      (place_of(path[0]) - shot.position(0)).length() < 0.01
+        and (place_of(path[path.size - 1]) - end).length() < 0.01
     })
   }
 }
@@ -161,7 +144,7 @@ test "whatever a ball goes round is missing from its sheets" (shots: List<Shot>,
 
   (stack, place) = (layers_of(source), vec2(F64(x) * 3.1 + 0.123, F64(y) * 3.1 + 0.456))
   for sheets_above, layer in stack {
-    if layer.scores.any(path => winding(path, place) != 0) {
+    if layer.scores.any(path => goes_round(path, place)) {
       expect depth_at(stack, place.x, place.y) >= sheets_above
     }
   }
@@ -186,7 +169,7 @@ fn expect_only_enclosed_places_drop(source: Str, seed: u64) {
     depth = depth_at(stack, place.x / 100.0, place.y / 100.0)
     expect model.depth_at(place) <= depth <= generous.depth_at(place)
     for sheets_above, layer in stack {
-      expect layer.holes.count(hole => winding(hole, place / 100.0) != 0)
+      expect layer.holes.count(hole => goes_round(hole, place / 100.0))
         == if sheets_above < depth { 1 } else { 0 }
     }
   }
@@ -257,7 +240,7 @@ fn expect_ring(cuts: [List<Point>], folds: Int) {
 
     other = petals[(at + petals.size / folds) % petals.size]
     for step, point in petal {
-      expect (millimetres(point).rotate(turn) - millimetres(other[step])).length() < 0.1
+      expect (place_of(point).rotate(turn) - place_of(other[step])).length() < 0.1
     }
   }
 }
@@ -287,10 +270,6 @@ test "any ring within the limits has the same cuts when it's turned, and retrace
   shots = ring.aims(aim, folds, bend.petals).map(turned => Shot { aim: turned, bend, reach: 480 })
   if shots.size * bend.petals > 10_000 { return }
   expect_ring(shots.map(shot => cut_path(shot, 360 * 6000)), folds)
-}
-
-fn clockwise(place: Vec2<F64>, radians: F64) -> Vec2<F64> {
-  place.rotate(vec2(radians.cos(), radians.sin()))
 }
 
 test "a leaf between two flights that meet at a tip drops out at every aim" {

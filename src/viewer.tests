@@ -2,9 +2,8 @@
 // knows only as much SVG as we draw with, and panics at a tag, a transform or a command that's new.
 import html
 import math { pi }
-import vectors { Vec2, vec2 }
-
-pub type Place = Vec2<F64>
+import vectors { vec2 }
+import ./outlines { Place, winding }
 
 // A path or a circle, with its curves as short lines, and in millimetres from the planet's centre.
 pub data Shape {
@@ -155,16 +154,8 @@ pub fn Shape.get(self, name: Str) -> Text { @style.get(name) else "none" }
 
 // `rule` is "fill-rule" or "clip-rule". Either is nonzero unless the picture says otherwise.
 pub fn Shape.covers(self, place: Place, rule: Str = "fill-rule") -> Bool {
-  var turns = 0
-  for outline in @outlines {
-    for at, point in outline {
-      (from, to) = (point - place, outline[(at + 1) % outline.size] - place)
-      if from.y <= 0.0 and to.y > 0.0 and from.cross(to) > 0.0 { turns += 1 }
-      if to.y <= 0.0 and from.y > 0.0 and from.cross(to) < 0.0 { turns -= 1 }
-    }
-  }
-
-  if @get(rule) == "evenodd" { turns % 2 != 0 } else { turns != 0 }
+  laps = @outlines.sum(outline => winding(outline, place))
+  if @get(rule) == "evenodd" { laps % 2 != 0 } else { laps != 0 }
 }
 
 // Whether the clip that `shape` is under, if any, lets it be seen at `place`.
