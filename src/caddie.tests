@@ -1,11 +1,7 @@
 import random
+import ./samples { bent, decimal, mistake_in, played }
 
-fn played(source: Str) -> Round { play(script.parse(source)) }
-
-fn complaint(source: Str) -> Text {
-  _ = played(source) catch mistake { return "{mistake.line}: {mistake.message}" }
-  "none"
-}
+fn complaint(source: Str) -> Text { mistake_in(() => played(source)) }
 
 test "she starts with a straight drive, and keeps each setting until it's changed" {
   balls = played("""
@@ -144,8 +140,6 @@ type Order =
   | wait(u16)
   | swing_in_a_gap
   | ring(Few)
-
-fn decimal(hundredths: Int) -> Text { "{hundredths / 100}.{(hundredths % 100).zero_pad(2)}" }
 
 fn Order.words(self) -> Text {
   match self {
@@ -405,8 +399,6 @@ fn petals_of(bend: Int) -> Int {
   passes
 }
 
-fn bent(bend: Int) -> Text { "{if bend < 0 { "hook" } else { "slice" }} it {bend.abs()}" }
-
 test "with any bends, a round is refused at the swing that passes 10,000 petals, and no sooner" (
   seed: u64,
 ) {
@@ -438,19 +430,14 @@ fn Caddie.after(self, source: Str) -> Caddie {
   next
 }
 
-fn Caddie.refusal(self, source: Str) -> Text {
-  _ = @after(source) catch mistake { return "{mistake.line}: {mistake.message}" }
-  "none"
-}
-
 test "a ring finds that the sky's full before it finds that the club is wrong" {
   var full = Caddie {}.after("give it 130")
-  while full.refusal("wait for a gap") == "none" {
+  while mistake_in(() => full.after("wait for a gap")) == "none" {
     bend = if full.bend.value == 0 { 180 } else { 0 }
     full = full.after("wait for a gap, swing, aim left 11, slice it {bend}")
   }
 
-  expect full.refusal("club up\nswing a ring of 3").starts_with("2: the sky's full")
+  expect mistake_in(() => full.after("club up\nswing a ring of 3")).starts_with("2: the sky's full")
 }
 
 // Waits until she'd be hit in her next swing.
@@ -478,7 +465,7 @@ test "the last swing that's allowed can be a miss or a hit, and the next is refu
   full = nearly.after(safe_swing)
   expect full.round.balls.size == allowed and full.round.hit is none
   for ready in [full.after("wait for a gap"), full.badly_timed()] {
-    expect ready.refusal("remember the shot\nswing\nthat's it\nplay the shot")
+    expect mistake_in(() => ready.after("remember the shot\nswing\nthat's it\nplay the shot"))
       .starts_with("2: a round may have {limit}")
   }
 }

@@ -1,9 +1,7 @@
-import ./caddie
 import ./samples
-import ./script
 import ./viewer { Shape }
 
-fn scene_of(source: Str) -> Text { scene(caddie.play(script.parse(source))).text() }
+fn scene_of(source: Str) -> Text { scene(samples.played(source)).text() }
 
 test "a finished round has her crouched, with a curl if anything came near" {
   (alone, shaved) = (scene_of("swing"), scene_of("swing, wait 114, swing"))

@@ -1,7 +1,6 @@
 import html
 import random
 import vectors { vec2 }
-import ./caddie
 import ./enclosure { Enclosure, Trace }
 import ./outlines { Place, places_of }
 import ./samples
@@ -10,7 +9,7 @@ import ./viewer
 
 fn drawn(source: Str) -> Text {
   plan = script.parse(source)
-  svg(caddie.play(plan), plan.title, plan.papers)
+  svg(samples.played(source), plan.title, plan.papers)
 }
 
 // The line of `picture` that draws a sheet, counting from 1 at the top.

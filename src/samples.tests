@@ -1,18 +1,30 @@
-// Random rounds for other modules' tests. In each, ball n is launched by line n.
+// For other modules' tests: ways to write a round and to play it, and random rounds, in each of
+// which ball n is launched by line n.
 import random
 import ./caddie
 import ./flight
+import ./murmur { Mistake }
 import ./round { Round }
 import ./script
 
 pub fn played(source: Str) -> Round { caddie.play(script.parse(source)) }
+
+// The line and the message of the mistake that `attempt` finds, or "none".
+pub fn mistake_in<T>(attempt: fn() -> T fails Mistake) -> Text {
+  _ = attempt() catch mistake { return "{mistake.line}: {mistake.message}" }
+  "none"
+}
 
 // As README.md names them.
 pub fn club_name(depth: Int) -> Text {
   if depth == 1 { "driver" } else if depth == 10 { "wedge" } else { "{depth} iron" }
 }
 
-fn decimal(hundredths: Int) -> Text { "{hundredths / 100}.{(hundredths % 100).zero_pad(2)}" }
+pub fn decimal(hundredths: Int) -> Text { "{hundredths / 100}.{(hundredths % 100).zero_pad(2)}" }
+
+pub fn bent(degrees: Int) -> Text {
+  "{if degrees < 0 { "hook" } else { "slice" }} it {degrees.abs()}"
+}
 
 // Two to five safe swings, with up to a minute after each. Every bend is a multiple of `bend_step`.
 fn safe_swings(edit rng: random.Rng, bend_step: Int) -> Text {
@@ -20,8 +32,7 @@ fn safe_swings(edit rng: random.Rng, bend_step: Int) -> Text {
   for _ in 0..rng.between(2, 5) {
     bend = rng.between(-179 / bend_step, 180 / bend_step) * bend_step
     source.add("take the {club_name(rng.between(1, 10))}, aim at {decimal(rng.below(36_000))}, ")
-    source.add("{if bend < 0 { "hook" } else { "slice" }} it {bend.abs()}, ")
-    source.add("give it {rng.between(130, 480)}, wait for a gap, swing, ")
+    source.add("{bent(bend)}, give it {rng.between(130, 480)}, wait for a gap, swing, ")
     source.add("wait {decimal(rng.below(6000))}\n")
   }
 
@@ -69,8 +80,7 @@ pub fn grazing(seed: u64) -> Text {
     bend = flight.Bend.nearest(degrees, petals)
     aim = if is_at_the_tee { flight.turned(bearing, bend.laps, 2 * petals) } else { bearing }
     source.add("take the {club_name(rng.between(1, 3))}, aim at {decimal(aim + rng.below(2))}, ")
-    source.add("{if degrees < 0 { "hook" } else { "slice" }} it {degrees.abs()} ")
-    source.add("for {petals} petals, give it {reach}, wait for a gap, swing\n")
+    source.add("{bent(degrees)} for {petals} petals, give it {reach}, wait for a gap, swing\n")
   }
 
   "{source}wait {decimal(rng.between(5000, 12_000))}, putt out\n"

@@ -1,12 +1,10 @@
 import unicode
+import ./samples
 
 fn actions(source: Str) -> List<Action> { parse(source).steps.map(step => step.action) }
 
-// The line and the message of what's wrong with `source`.
-fn complaint(source: Str) -> Text {
-  _ = parse(source) catch mistake { return "{mistake.line}: {mistake.message}" }
-  "none"
-}
+// What's wrong with `source` as it's read, before any of it is played.
+fn misreading(source: Str) -> Text { samples.mistake_in(() => parse(source)) }
 
 expect actions("aim at 382.5, aim right 30, aim left 30")
   == [:aim_at(2250), :turn(3000), :turn(33_000)]
@@ -35,7 +33,7 @@ test "a bad count is a mistake that gives the range, even if it's never played" 
   count = each("0", "361", "-1", "2.5", "seven", "99999999999999999999")
   said =
     each("hook it for {count} petals", "slice it 20 for {count} petals", "swing a ring of {count}")
-  expect complaint("0 times:\n{said}\nthat's it")
+  expect misreading("0 times:\n{said}\nthat's it")
     == "2: a count is a whole number from 1 to 360, but I heard \"{count}\""
 }
 
@@ -54,20 +52,20 @@ test "a routine is played by its name" {
 }
 
 test "a mistake names its line" {
-  expect complaint("swing\nyell fore") == "2: I don't know what \"yell fore\" means"
-  expect complaint("take the putter").starts_with("1: there's no \"putter\"")
-  expect complaint("hook it").starts_with("1: say how much")
-  expect complaint("wait -1").starts_with("1: expected a number")
-  expect complaint("1.5 times, that's it").starts_with("1: expected a whole number")
-  expect complaint("\n2 times\nswing") == "2: this never gets its \"that's it\""
-  expect complaint("that's it") == "1: there's nothing for this \"that's it\" to end"
-  expect complaint("2 times\nremember x") == "2: this can't go inside a routine or a repeat"
-  expect complaint("remember it").starts_with("1: a routine needs a name")
-  expect complaint("remember the good old times").starts_with("1: a routine's name can't")
-  expect complaint("remember x, that's it\nremember x")
+  expect misreading("swing\nyell fore") == "2: I don't know what \"yell fore\" means"
+  expect misreading("take the putter").starts_with("1: there's no \"putter\"")
+  expect misreading("hook it").starts_with("1: say how much")
+  expect misreading("wait -1").starts_with("1: expected a number")
+  expect misreading("1.5 times, that's it").starts_with("1: expected a whole number")
+  expect misreading("\n2 times\nswing") == "2: this never gets its \"that's it\""
+  expect misreading("that's it") == "1: there's nothing for this \"that's it\" to end"
+  expect misreading("2 times\nremember x") == "2: this can't go inside a routine or a repeat"
+  expect misreading("remember it").starts_with("1: a routine needs a name")
+  expect misreading("remember the good old times").starts_with("1: a routine's name can't")
+  expect misreading("remember x, that's it\nremember x")
     == "2: I already know a routine called \"x\": "
       + "soothing words such as \"easy\" and \"nice\" aren't part of a name"
-  expect complaint("2 times\n".repeat(5000)) == "1001: {too_deep}"
+  expect misreading("2 times\n".repeat(5000)) == "1001: {too_deep}"
 }
 
 test "only asides, blank lines and soothing words may follow a putt out" {
@@ -93,7 +91,7 @@ test "a putt out anywhere else is a mistake on its own line, even if it's never 
     "remember the finish:\nputt out\nthat's it\nplay the finish",
     "remember the finish:\nputt out\nthat's it\nputt out",
   )
-  expect complaint(source)
+  expect misreading(source)
     == "2: \"putt out\" must be the round's last phrase, outside any routine or repeat"
 }
 
@@ -107,7 +105,7 @@ test "a title, an aside or a routine's name doesn't putt out" {
 }
 
 test "a routine can't play itself" {
-  expect complaint("remember x\nplay x\nthat's it") == "2: I don't know a routine called \"x\" yet"
+  expect misreading("remember x\nplay x\nthat's it") == "2: I don't know a routine called \"x\" yet"
 }
 
 test "a round can choose its title and its papers" {
@@ -116,12 +114,12 @@ test "a round can choose its title and its papers" {
   expect parse("papers #000000 #FFfFff").papers.map(colour => colour.hex())
     == ["#000000", "#ffffff"]
 
-  expect complaint("call it lily").starts_with("1: a title goes in quotes")
-  expect complaint("call it \"a\u{1}\"") == "1: the title has a character that can't be printed"
-  expect complaint(each("papers", "papers tartan", "papers #000000 frost"))
+  expect misreading("call it lily").starts_with("1: a title goes in quotes")
+  expect misreading("call it \"a\u{1}\"") == "1: the title has a character that can't be printed"
+  expect misreading(each("papers", "papers tartan", "papers #000000 frost"))
     .starts_with("1: the papers are a pack (cathedral, ")
-  expect complaint("papers{" #000000".repeat(12)}") == "1: the stack only has 11 sheets"
-  expect complaint("2 times: papers frost") == "1: this can't go inside a routine or a repeat"
+  expect misreading("papers{" #000000".repeat(12)}") == "1: the stack only has 11 sheets"
+  expect misreading("2 times: papers frost") == "1: this can't go inside a routine or a repeat"
 }
 
 test "the last title and the last papers count" {
@@ -142,7 +140,7 @@ test "capitals don't matter in a routine's name" {
 }
 
 expect actions("remember “Lily”, that's it, play \"lily\", play “LILY”") == [:play(0), :play(0)]
-expect complaint("remember the times, that's it").starts_with("1: a routine's name can't")
+expect misreading("remember the times, that's it").starts_with("1: a routine's name can't")
 
 // Words from other alphabets, and words that mean something else to the parser.
 const name_words = `petal étoile größe роза ανθός 花 "lily" 2 2.5 times play remember swing call papers that's`.words()
@@ -153,7 +151,7 @@ test "a routine is either refused as it's learned, or played by its name in any 
   name = "{first} {last}"
   learned = "remember other, that's it\nremember {name}, that's it\n"
   if last == "times" {
-    expect complaint(learned).starts_with("2: a routine's name can't")
+    expect misreading(learned).starts_with("2: a routine's name can't")
     return
   }
 
@@ -161,14 +159,14 @@ test "a routine is either refused as it's learned, or played by its name in any 
     expect actions("{learned}play {said}") == [:play(1)]
     expect actions("{learned}play {said} 3 times")
       == [:repeat(3, [Step { line: 3, action: :play(1) }])]
-    expect complaint("{learned}remember {said}, that's it").starts_with("3: I already know")
+    expect misreading("{learned}remember {said}, that's it").starts_with("3: I already know")
   }
 }
 
 expect actions("remember rose, that's it, remember rosé, that's it, play ROSÉ") == [:play(1)]
 
 test "an \"and\" in a routine's name is a mistake, and adds no swings" {
-  expect complaint("""
+  expect misreading("""
     remember the aim and swing: aim right 30, wait for a gap, swing, that's it
     play the aim and swing
     """)
@@ -176,7 +174,7 @@ test "an \"and\" in a routine's name is a mistake, and adds no swings" {
 }
 
 test "names that differ by soothing words are the same, and the mistake says why" {
-  refusal = complaint(
+  refusal = misreading(
     "remember the easy petal: swing, that's it\nremember the nice petal: wait 3, that's it"
   )
   expect refusal.starts_with("2: I already know") and refusal.contains("soothing")
@@ -199,7 +197,7 @@ test "whatever its name, a routine is refused or has just the steps that follow 
   stop = each(":", ", and", ". Then", "\nand", " -- and\n")
   source = "wait 1\nremember the {name}{stop} wait 2, that's it, play the {name}, and wait 3"
   if words.any(word => word.joins) {
-    expect complaint(source).starts_with("2: a routine's name")
+    expect misreading(source).starts_with("2: a routine's name")
   } else {
     expect parse(source).routines.map(steps => steps.map(step => step.action)) == [[:wait(200)]]
     expect actions(source) == [:wait(100), :play(0), :wait(300)]

@@ -1,16 +1,14 @@
 import math { tau }
 import random
 import vectors { Vec2, vec2 }
-import ./caddie
 import ./enclosure { Enclosure, Trace }
 import ./flight { Bearing, Bend, Count, Shot, Ticks }
 import ./outlines { clockwise, depth_at, goes_round, place_of }
 import ./ring
 import ./round { Ball, Cue, Swing }
 import ./samples
-import ./script
 
-fn layers_of(source: Str) -> List<Layer> { layers(caddie.play(script.parse(source))) }
+fn layers_of(source: Str) -> List<Layer> { layers(samples.played(source)) }
 
 // In square millimetres.
 fn area(outline: [Point]) -> F64 {
@@ -138,8 +136,7 @@ test "whatever a ball goes round is missing from its sheets" (shots: List<Shot>,
   for at, shot in shots.first_items(4) {
     degrees = 360 * shot.bend.laps / shot.petals() - 180
     source.add("take the {at + 2} iron, aim at {shot.aim / 100}, give it {shot.reach}, ")
-    source.add("keep it straight, {if degrees < 0 { "hook" } else { "slice" }} it ")
-    source.add("{degrees.abs() / 30 * 30}, wait for a gap, swing\n")
+    source.add("keep it straight, {samples.bent(degrees / 30 * 30)}, wait for a gap, swing\n")
   }
 
   (stack, place) = (layers_of(source), vec2(F64(x) * 3.1 + 0.123, F64(y) * 3.1 + 0.456))
