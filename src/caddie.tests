@@ -1,7 +1,18 @@
+// Plays rounds that are written by hand, or drawn to reach a limit. model.tests has the others.
 import random
 import ./samples { bent, decimal, mistake_in, played }
 
 fn complaint(source: Str) -> Text { mistake_in(() => played(source)) }
+
+// Carries on from a round that's too slow to play again for each case.
+fn Caddie.after(self, source: Str) -> Caddie {
+  plan = script.parse(source)
+  var next = copy self
+  next.follow(plan.routines, plan.steps, 0)
+  next
+}
+
+// Settings
 
 test "she starts with a straight drive, and keeps each setting until it's changed" {
   balls = played("""
@@ -34,6 +45,28 @@ test "a count of petals outlasts more and less, and a plain bend drops it" {
     == [Bend { laps: 2, petals: 7 }, Bend { laps, petals }]
 }
 
+test "a loop can go through the whole bag" {
+  balls = played("10 times: wait for a gap, swing, club down, that's it").balls
+  expect balls.map(ball => Int(ball.swing.depth)) == [1, 2, 3, 4, 5, 6, 7, 8, 9, 10]
+}
+
+test "a shot that she can't play names the line that spoiled it" {
+  expect complaint("\nhook it 180\nswing") == "2: she can hook it 179 at most"
+  expect complaint("slice it 181\nwait for a gap") == "1: she can slice it 180 at most"
+  expect complaint("hook it for 7 petals\nhook it 90 more\nswing")
+    == "2: she can hook it 179 at most"
+  expect complaint("slice it 181 for 1 petal\nswing") == "1: she can slice it 180 at most"
+  expect complaint("give it 81 more\nswing")
+    == "1: she can give it from 130 to 480, and this comes to 481"
+  expect complaint("give it 140\ngive it 11 less\nswing")
+    == "2: she can give it from 130 to 480, and this comes to 129"
+  expect complaint("club up\nswing") == "1: the bag only runs from the driver down to the wedge"
+  expect complaint("give it 90000000000000000 more 200 times") == "1: that's more than I can count"
+  expect complaint("wait 40000000000000000 2 times") == "1: that's longer than my watch can count"
+}
+
+// Swings and hits
+
 test "a ball remembers the line that launched it, and the way there" {
   balls = played("""
     remember the shot: wait for a gap
@@ -53,24 +86,12 @@ test "nothing happens after a hit" {
   expect frozen.balls.size == 1 and 11_800 <= frozen.clock < 11_900
 }
 
-test "a loop can go through the whole bag" {
-  balls = played("10 times: wait for a gap, swing, club down, that's it").balls
-  expect balls.map(ball => Int(ball.swing.depth)) == [1, 2, 3, 4, 5, 6, 7, 8, 9, 10]
-}
+// Gaps
 
-test "a shot that she can't play names the line that spoiled it" {
-  expect complaint("\nhook it 180\nswing") == "2: she can hook it 179 at most"
-  expect complaint("slice it 181\nwait for a gap") == "1: she can slice it 180 at most"
-  expect complaint("hook it for 7 petals\nhook it 90 more\nswing")
-    == "2: she can hook it 179 at most"
-  expect complaint("slice it 181 for 1 petal\nswing") == "1: she can slice it 180 at most"
-  expect complaint("give it 81 more\nswing")
-    == "1: she can give it from 130 to 480, and this comes to 481"
-  expect complaint("give it 140\ngive it 11 less\nswing")
-    == "2: she can give it from 130 to 480, and this comes to 129"
-  expect complaint("club up\nswing") == "1: the bag only runs from the driver down to the wedge"
-  expect complaint("give it 90000000000000000 more 200 times") == "1: that's more than I can count"
-  expect complaint("wait 40000000000000000 2 times") == "1: that's longer than my watch can count"
+test "the caddie's gap is for the shot that she's about to play" {
+  setup = "swing, aim at 30, wait 120"
+  expect played("{setup}, swing").hit is not none
+  expect played("{setup}, wait for a gap, swing").hit is none
 }
 
 test "a full sky is a mistake, and not an endless wait" {
@@ -100,198 +121,60 @@ test "a full sky that takes years to repeat isn't said to be full for ever" {
     == "3: the sky's full: no gap comes for this shot in under six hours"
 }
 
-test "a million turns and plays are allowed, and the next is a mistake" {
-  petal = "remember the petal: aim right 1, that's it\n999988 times: that's it\n"
-  expect complaint("{petal}play the petal 6 times") == "none"
-  expect complaint("{petal}play the petal 6 times\nplay the petal")
-    == "4: repeats may go round, and routines be played, 1,000,000 times between them"
+// Rings, and aiming between the petals
+
+test "a ring waits for its gaps, even if a swing would have been hit" {
+  setup = "swing, aim at 30, wait 120"
+  expect played("{setup}, swing").hit is not none
+
+  ringed = played("{setup}, swing a ring of 8")
+  expect ringed.hit is none and ringed.balls.size == 5
+
+  by_hand = played("{setup}, 4 times: wait for a gap, swing, aim right 45, that's it")
+  expect (ringed.clock, ringed.shave, ringed.hit) == (by_hand.clock, by_hand.shave, by_hand.hit)
+  expect ringed.balls.map(ball => round.Ball {
+    ..ball,
+    swing: Swing { ..ball.swing, in_ring: none },
+  }) == by_hand.balls
 }
 
-test "a long chain of routines doesn't overflow the stack" {
-  var source = "remember r0, swing, that's it\n"
-  for n in 1..=1500 { source.add("remember r{n}, play r{n - 1}, that's it\n") }
-  expect complaint("{source}play r1500").ends_with(script.too_deep)
-  expect complaint("{source}play r1000").ends_with(script.too_deep)
-  expect played("{source}play r999").balls.size == 1
+test "a ring has the mistakes and the limits of its swings, and isn't a repeat" {
+  expect complaint("hook it 180\nswing a ring of 3") == "1: she can hook it 179 at most"
+  expect complaint("club up\nswing a ring of 3").starts_with("1: the bag only runs")
+  expect complaint("hook it 77\nswing a ring of 29")
+    == "2: a round may have 10,000 petals, and this shot's bend makes 360 petals, which comes to 10,080"
+  expect complaint("1000000 times: that's it, swing a ring of 12") == "none"
 }
 
-// The model follows README.md's table, one order at a time, and has no parser.
-type Small = Int where 0 <= it <= 3
-
-type Few = Int where 1 <= it <= 14
-
-type Order =
-  | aim(Bearing)
-  | aim_left(Bearing)
-  | aim_right(Bearing)
-  | aim_between
-  | take_iron(Small)
-  | club_down
-  | club_up
-  | hook(Small)
-  | slice(Small)
-  | hook_for(Small, Few)
-  | slice_for(Few)
-  | hook_more
-  | straight
-  | give(Reach)
-  | give_less
-  | swing
-  | wait(u16)
-  | swing_in_a_gap
-  | ring(Few)
-
-fn Order.words(self) -> Text {
-  match self {
-    :aim(angle) => "aim at {decimal(angle)}"
-    :aim_left(angle) => "aim left {decimal(angle)}"
-    :aim_right(angle) => "aim right {decimal(angle)}"
-    :aim_between => "aim between the petals"
-    :take_iron(size) => "take the {2 * size + 3} iron"
-    :club_down => "club down"
-    :club_up => "club up"
-    :hook(size) => "hook it {50 * size}"
-    :slice(size) => "slice it {60 * size}"
-    :hook_for(size, petals) => "hook it {50 * size} for {petals} petals"
-    :slice_for(petals) => "slice it for {petals} petals"
-    :hook_more => "hook it 15 more"
-    :straight => "keep it straight"
-    :give(reach) => "give it {reach}"
-    :give_less => "give it 20 less"
-    :swing => "swing"
-    :wait(ticks) => "wait {decimal(ticks)} seconds"
-    :swing_in_a_gap => "wait for a gap, and swing"
-    :ring(folds) => "swing a ring of {folds}"
-  }
-}
-
-type Model {
-  round: Round = Round.new(),
-  aim: Int = 0,
-  depth: Int = 1,
-  bend: Int = 0,
-  petals: Few? = none,
-  reach: Int = 400,
-  last_played: (Int, Int)? = none,  // the aim of the last swing or ring, and all its petals
-  rings_close_at: Int = 0,
-  is_refused: Bool = false,
-}
-
-// Tries each bend that's back on the tee after the count, from the most hooked.
-fn Model.exact_bend(self) -> Bend {
-  petals = @petals else return Bend.whole(@bend)
-  laps = List
-      .filled_by(petals, at => at + 1)
-      .filter(
-        laps => List.filled_by(petals, pass => pass * laps % petals).count(at => at == 0) == 1
-      )
-      .min_by(laps => ((360.0 * F64(laps) / F64(petals) - 180.0 - F64(@bend)).abs() * 1e6).round())
-    else panic("one lap always closes in the count")
-  Bend { laps, petals }
-}
-
-fn Model.obey(edit self, order: Order, cue: Cue, in_ring: Slot? = none) {
-  if @is_refused or @round.hit is not none { return }
-  if order is :hook(_) | :slice(_) | :straight { @petals = none }
-  if order is :hook_for(_, petals) | :slice_for(petals) { @petals = petals }
-  match order {
-    :aim(angle) => @aim = angle
-    :aim_left(angle) => @aim -= angle
-    :aim_right(angle) => @aim += angle
-    :aim_between => match @last_played {
-      some((aim, petals)) => @aim = aim + share_of(18_000, petals)
-      none => @is_refused = true
-    }
-    :take_iron(size) => @depth = 2 * size + 3
-    :club_down => @depth += 1
-    :club_up => @depth -= 1
-    :hook(size) | :hook_for(size, _) => @bend = -50 * size
-    :slice_for(_) => @bend = 90
-    :slice(size) => @bend = 60 * size
-    :hook_more => @bend -= 15
-    :straight => @bend = 0
-    :give(reach) => @reach = reach
-    :give_less => @reach -= 20
-    :wait(ticks) => @round.wait(ticks)
-    :swing | :swing_in_a_gap => {
-      @is_refused = not (1 <= @depth <= 10 and @bend > -180 and @reach >= 130)
-      if @is_refused { return }
-      shot = Shot { aim: @aim.floor_mod(36_000), bend: @exact_bend(), reach: @reach }
-
-      // Enough rings can fill the sky, or pass the limit on petals.
-      @is_refused = (order is :swing_in_a_gap and @round.wait_for_gap(shot) is not :found)
-        or @petals_since(0) + shot.petals() > 10_000
-      if @is_refused { return }
-      @round.swing(Swing { shot, depth: @depth, cue, in_ring })
-      @last_played = (@aim, shot.petals())
-    }
-    :ring(folds) => {
-      (first, earlier) = (@aim, @round.balls.size)
-      for at in 0..folds {
-        @aim = first + share_of(36_000 * at, folds)
-        @obey(:swing_in_a_gap, cue, if folds > 1 { Slot { folds, index: at } } else { none })
-        if @is_refused { return }
-        if @petals_since(earlier) % folds == 0 { break }
-      }
-
-      @aim = first
-      @last_played = (first, @petals_since(earlier))
-      if folds > 1 {
-        @rings_close_at = max(@rings_close_at, @round.clock + 6000 * @exact_bend().petals)
-      }
-    }
-  }
-}
-
-fn Model.petals_since(self, ball: Int) -> Int {
-  @round.balls[ball..].sum(later => later.swing.shot.petals())
-}
-
-fn share_of(hundredths: Int, shares: Int) -> Int {
-  hundredths.mul_div(1, shares, :half_up) else panic("there's at least one share")
-}
-
-type Orders = List<Order> where it.size <= 8
-
-test "a round plays as its words do, written out one order at a time" (
-  routine: Orders,
-  repeated: Orders,
-  times: Small,
-  ending: Orders,
-) {
-  said = ["remember the drill"]
-    + routine.map(order => order.words())
-    + ["that's it"]
-    + ["{times} times"]
-    + repeated.map(order => order.words())
-    + ["play the drill", "that's it"]
-    + ending.map(order => order.words())
-    + ["wait for a gap, and swing"]
-
-  play_line = routine.size + repeated.size + 4
-  var model = Model {}
-  for _ in 0..times {
-    for at, order in repeated { model.obey(order, Cue { line: routine.size + 4 + at }) }
-    for at, order in routine { model.obey(order, Cue { line: 2 + at, via: [play_line] }) }
+test "a ring finds that the sky's full before it finds that the club is wrong" {
+  var full = Caddie {}.after("give it 130")
+  while mistake_in(() => full.after("wait for a gap")) == "none" {
+    bend = if full.bend.value == 0 { 180 } else { 0 }
+    full = full.after("wait for a gap, swing, aim left 11, slice it {bend}")
   }
 
-  for at, order in ending + [:swing_in_a_gap] {
-    model.obey(order, Cue { line: play_line + 2 + at })
-  }
-
-  source = said.join("\n")
-  if model.is_refused {
-    expect played(source) fails Mistake { .. }
-    expect played("{source}\nputt out") fails Mistake { .. }
-  } else {
-    var early = copy model.round
-    if early.hit is none { early.wait(max(model.rings_close_at - early.clock, 0)) }
-    expect played("{source}\nputt out") == early
-
-    model.round.finish()
-    expect played(source) == model.round
-  }
+  expect mistake_in(() => full.after("club up\nswing a ring of 3")).starts_with("2: the sky's full")
 }
+
+test "aiming between the petals goes by what was played last, whatever has been said since" {
+  (said, aim) = each(
+    ("swing", 5500),
+    ("swing a ring of 12", 2500),
+    ("swing a ring of 12, aim between the petals", 2500),
+    ("swing a ring of 12, aim at 200, hook it 120, wait for a gap", 2500),
+    ("swing a ring of 12, aim at 200, hook it for 7 petals, wait for a gap, swing", 22_571),
+    ("swing a ring of 12, aim between the petals, swing a ring of 7", 3143),
+  )
+  expect Caddie {}.after("aim at 10, hook it 90, {said}, aim between the petals").aim == aim
+}
+
+test "there are no petals to aim between before any swing" {
+  expect complaint("swing 0 times, wait for a gap\naim between the petals\nswing")
+    == "2: there are no petals to aim between until she has swung"
+  expect complaint("remember x, aim between the petals, that's it, swing, play x") == "none"
+}
+
+// Putting out
 
 test "she can putt out just when standing up would get her hit" {
   setup = "swing, wait 117"
@@ -321,75 +204,36 @@ test "a hit stops the clock before she putts out, even with a ring still open" {
   expect frozen.hit is not none and frozen.clock == 297
 }
 
-test "the limit on petals counts whole figures, even if she putts out before they close" {
-  expect complaint("hook it 77\nswing a ring of 29\nputt out")
-    == "2: a round may have 10,000 petals, and this shot's bend makes 360 petals, which comes to 10,080"
-}
+// The limits on misses and petals
 
-test "the model refuses a ring that fills the sky or passes the limit, as the caddie does" {
-  (orders, why) = each<(List<Order>, Text)>(
-    (
-      [:give(130), :straight, :ring(1), :aim_left(1100), :slice(3), :ring(1), :aim_left(1100)],
-      "sky's full",
-    ),
-    ([:hook(1), :hook_more, :ring(13)], "10,000 petals"),
-  )
-  var model = Model {}, said = List<Text>()
-  for order in List.filled(100, orders).join([]) {
-    said.push(order.words())
-    model.obey(order, Cue { line: said.size })
-    if model.is_refused { break }
+// Waits until she'd be hit in her next swing.
+fn Caddie.badly_timed(self) -> Caddie {
+  var next = copy self
+  loop {
+    var trial = copy next.round
+    trial.swing(Swing { shot: next.shot(), depth: 1, cue: Cue { line: 1 } })
+    if trial.hit is not none { return next }
+    next.round.wait(100)
   }
-
-  refusal = complaint(said.join("\n"))
-  expect model.is_refused and refusal.starts_with("{said.size}: ") and refusal.contains(why)
 }
 
-test "the caddie's gap is for the shot that she's about to play" {
-  setup = "swing, aim at 30, wait 120"
-  expect played("{setup}, swing").hit is not none
-  expect played("{setup}, wait for a gap, swing").hit is none
-}
+test "the last swing that's allowed can be a miss or a hit, and the next is refused either way" {
+  set_time_limit(120s)
 
-test "a ring waits for its gaps, even if a swing would have been hit" {
-  setup = "swing, aim at 30, wait 120"
-  expect played("{setup}, swing").hit is not none
+  // A hook of 144 has 10 petals, so a thousand of them reach both limits at once.
+  (hook, allowed, limit) =
+    each((90, 1000, "1,000 misses"), (144, 1000, "1,000 misses"), (77, 27, "10,000 petals"))
+  safe_swing = "wait for a gap, swing, aim right 137.51"
+  nearly =
+    Caddie {}.after("give it 480, hook it {hook}, {allowed - 1} times: {safe_swing}, that's it")
+  expect nearly.badly_timed().after("swing, swing").round.hit is not none
 
-  ringed = played("{setup}, swing a ring of 8")
-  expect ringed.hit is none and ringed.balls.size == 5
-
-  by_hand = played("{setup}, 4 times: wait for a gap, swing, aim right 45, that's it")
-  expect (ringed.clock, ringed.shave, ringed.hit) == (by_hand.clock, by_hand.shave, by_hand.hit)
-  expect ringed.balls.map(ball => round.Ball {
-    ..ball,
-    swing: Swing { ..ball.swing, in_ring: none },
-  }) == by_hand.balls
-}
-
-test "aiming between the petals goes by what was played last, whatever has been said since" {
-  (said, aim) = each(
-    ("swing", 5500),
-    ("swing a ring of 12", 2500),
-    ("swing a ring of 12, aim between the petals", 2500),
-    ("swing a ring of 12, aim at 200, hook it 120, wait for a gap", 2500),
-    ("swing a ring of 12, aim at 200, hook it for 7 petals, wait for a gap, swing", 22_571),
-    ("swing a ring of 12, aim between the petals, swing a ring of 7", 3143),
-  )
-  expect Caddie {}.after("aim at 10, hook it 90, {said}, aim between the petals").aim == aim
-}
-
-test "there are no petals to aim between before any swing" {
-  expect complaint("swing 0 times, wait for a gap\naim between the petals\nswing")
-    == "2: there are no petals to aim between until she has swung"
-  expect complaint("remember x, aim between the petals, that's it, swing, play x") == "none"
-}
-
-test "a ring has the mistakes and the limits of its swings, and isn't a repeat" {
-  expect complaint("hook it 180\nswing a ring of 3") == "1: she can hook it 179 at most"
-  expect complaint("club up\nswing a ring of 3").starts_with("1: the bag only runs")
-  expect complaint("hook it 77\nswing a ring of 29")
-    == "2: a round may have 10,000 petals, and this shot's bend makes 360 petals, which comes to 10,080"
-  expect complaint("1000000 times: that's it, swing a ring of 12") == "none"
+  full = nearly.after(safe_swing)
+  expect full.round.balls.size == allowed and full.round.hit is none
+  for ready in [full.after("wait for a gap"), full.badly_timed()] {
+    expect mistake_in(() => ready.after("remember the shot\nswing\nthat's it\nplay the shot"))
+      .starts_with("2: a round may have {limit}")
+  }
 }
 
 // Counts passes until the ball is back on the tee.
@@ -422,52 +266,24 @@ test "with any bends, a round is refused at the swing that passes 10,000 petals,
   )
 }
 
-// Carries on from a round that's too slow to play again for each case.
-fn Caddie.after(self, source: Str) -> Caddie {
-  plan = script.parse(source)
-  var next = copy self
-  next.follow(plan.routines, plan.steps, 0)
-  next
+test "the limit on petals counts whole figures, even if she putts out before they close" {
+  expect complaint("hook it 77\nswing a ring of 29\nputt out")
+    == "2: a round may have 10,000 petals, and this shot's bend makes 360 petals, which comes to 10,080"
 }
 
-test "a ring finds that the sky's full before it finds that the club is wrong" {
-  var full = Caddie {}.after("give it 130")
-  while mistake_in(() => full.after("wait for a gap")) == "none" {
-    bend = if full.bend.value == 0 { 180 } else { 0 }
-    full = full.after("wait for a gap, swing, aim left 11, slice it {bend}")
-  }
+// The limits on turns, plays and nesting
 
-  expect mistake_in(() => full.after("club up\nswing a ring of 3")).starts_with("2: the sky's full")
+test "a million turns and plays are allowed, and the next is a mistake" {
+  petal = "remember the petal: aim right 1, that's it\n999988 times: that's it\n"
+  expect complaint("{petal}play the petal 6 times") == "none"
+  expect complaint("{petal}play the petal 6 times\nplay the petal")
+    == "4: repeats may go round, and routines be played, 1,000,000 times between them"
 }
 
-// Waits until she'd be hit in her next swing.
-fn Caddie.badly_timed(self) -> Caddie {
-  var next = copy self
-  loop {
-    var trial = copy next.round
-    trial.swing(Swing { shot: next.shot(), depth: 1, cue: Cue { line: 1 } })
-    if trial.hit is not none { return next }
-    next.round.wait(100)
-  }
-}
-
-test "the last swing that's allowed can be a miss or a hit, and the next is refused either way" {
-  set_time_limit(120s)
-
-  // A hook of 144 has 10 petals, so a thousand of them reach both limits at once.
-  (hook, allowed, limit) =
-    each((90, 1000, "1,000 misses"), (144, 1000, "1,000 misses"), (77, 27, "10,000 petals"))
-  safe_swing = "wait for a gap, swing, aim right 137.51"
-  nearly =
-    Caddie {}.after("give it 480, hook it {hook}, {allowed - 1} times: {safe_swing}, that's it")
-  expect nearly.badly_timed().after("swing, swing").round.hit is not none
-
-  full = nearly.after(safe_swing)
-  expect full.round.balls.size == allowed and full.round.hit is none
-  for ready in [full.after("wait for a gap"), full.badly_timed()] {
-    expect mistake_in(() => ready.after("remember the shot\nswing\nthat's it\nplay the shot"))
-      .starts_with("2: a round may have {limit}")
-  }
+test "a hit in the last turn that's allowed still freezes the picture" {
+  ending = "times: that's it\nswing, wait 116\n5 times: swing, that's it"
+  expect played("999999 {ending}").hit is not none
+  expect complaint("1000000 {ending}").starts_with("3: repeats may go round")
 }
 
 // Some lines of a round, with the line of each turn and play that they come to, in order.
@@ -517,8 +333,10 @@ test "however they nest, the turn or play that passes a million is refused, and 
   expect refusal.starts_with("{body.counted[left]}: ") and refusal.contains("1,000,000")
 }
 
-test "a hit in the last turn that's allowed still freezes the picture" {
-  ending = "times: that's it\nswing, wait 116\n5 times: swing, that's it"
-  expect played("999999 {ending}").hit is not none
-  expect complaint("1000000 {ending}").starts_with("3: repeats may go round")
+test "a long chain of routines doesn't overflow the stack" {
+  var source = "remember r0, swing, that's it\n"
+  for n in 1..=1500 { source.add("remember r{n}, play r{n - 1}, that's it\n") }
+  expect complaint("{source}play r1500").ends_with(script.too_deep)
+  expect complaint("{source}play r1000").ends_with(script.too_deep)
+  expect played("{source}play r999").balls.size == 1
 }
