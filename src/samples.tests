@@ -6,8 +6,11 @@ import ./flight
 import ./murmur { Mistake }
 import ./round { Round }
 import ./script
+import ./stack { Layer }
 
 pub fn played(source: Str) -> Round { caddie.play(script.parse(source)) }
+
+pub fn layers_of(source: Str) -> List<Layer> { stack.layers(played(source)) }
 
 // The line and the message of the mistake that `attempt` finds, or "none".
 pub fn mistake_in<T>(attempt: fn() -> T fails Mistake) -> Text {
