@@ -102,8 +102,10 @@ test "whatever a ball goes round is missing from its sheets" (shots: List<Shot>,
   }
 }
 
-// Tries places all over the paper, and within a millimetre of where cuts cross.
-fn expect_only_enclosed_places_drop(source: Str, seed: u64) {
+// Every enclosed place has to drop out, and no other may, unless it's held by a strip that's drawn
+// under 0.6 mm wide. This tries places all over the paper, and within a millimetre of where cuts
+// cross.
+fn expect_enclosed_places_drop(source: Str, seed: u64) {
   stack = layers_of(source)
   var cuts = List<Trace>(), rng = random.new(seed)
   for depth, layer in stack {
@@ -127,16 +129,18 @@ fn expect_only_enclosed_places_drop(source: Str, seed: u64) {
   }
 }
 
-test "what drops out of a finished round is just what its cuts enclose" (seed: u64) {
-  expect_only_enclosed_places_drop(samples.finished(seed), seed)
+test "a finished round loses what its cuts enclose, or at most what they nearly enclose" (
+  seed: u64,
+) {
+  expect_enclosed_places_drop(samples.finished(seed), seed)
 }
 
-test "what drops out of a frozen round is just what its cuts enclose" (seed: u64) {
-  expect_only_enclosed_places_drop(samples.frozen(seed), seed)
+test "a frozen round loses what its cuts enclose, or at most what they nearly enclose" (seed: u64) {
+  expect_enclosed_places_drop(samples.frozen(seed), seed)
 }
 
-test "what drops out when she putts out is just what the cuts enclose" (seed: u64) {
-  expect_only_enclosed_places_drop(samples.putted_out(seed), seed)
+test "putting out loses what the cuts enclose, or at most what they nearly enclose" (seed: u64) {
+  expect_enclosed_places_drop(samples.putted_out(seed), seed)
 }
 
 // Flights that only just meet

@@ -61,12 +61,14 @@ for way in $ways; do
 done
 [ -z "$lost" ] || { echo "the round wasn't protected from:$lost"; exit 1; }
 
-# An empty round has nothing to lose, so it can be drawn into a new, empty file.
-: > blank
-expect_exit 0 "$PROGRAM" -o blank < /dev/null
-expect_text blank '</svg>'
+# An empty file has nothing to lose, so any round can be drawn into it, even an empty one.
+for round in safe /dev/null; do
+  : > blank
+  expect_exit 0 "$PROGRAM" -o blank < $round
+  expect_text blank '</svg>'
+done
 
-# But not into itself.
+# But not if it's the file that the round was named by.
 : > blank
 expect_exit 2 "$PROGRAM" blank -o blank
 expect_text err overwrite
