@@ -101,7 +101,8 @@ fn Caddie.follow(edit self, routines: [List<Step>], steps: [Step], nesting: Int)
   }
 }
 
-fn Caddie.obey(edit self, routines: [List<Step>], step: Step, nesting: Int) {
+// A round can come to millions of steps, and without `inline` they take half as long again.
+inline fn Caddie.obey(edit self, routines: [List<Step>], step: Step, nesting: Int) {
   proved require @round.hit is none, 0 <= @via.size <= nesting <= script.max_nesting
 
   claim if succeeds {
