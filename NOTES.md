@@ -50,6 +50,7 @@
   to 0.005 degrees from the aim.
 - She stands wherever on the planet her shot needs, and getting there takes no time.
 - Balls pass through each other, and through her arms, her ponytail, her visor's brim and her club.
+  She's as wide as her head even at her neck, so a ball that hits her may be drawn up to 4 mm clear.
 
 ### The picture
 - A cut that encloses nothing is drawn as a slit.
@@ -59,8 +60,8 @@
   frozen round shows the curl from the swings that she finished.
 - The last putt is always at the top of the planet.
 - In a frozen picture the balls are solid, the burst is behind her, and the ball that hit her is in
-  front. The caddie and the flag go round the planet with her, and the ball for the last putt isn't
-  there.
+  front. The caddie and the flag go round the planet with her, clear of her and the tee, and the ball
+  for the last putt isn't there.
 - After the line that launched a ball, the scorecard lists those that played the routines around it,
   innermost first.
 - A long title or scorecard line is set smaller, so that all of it fits under the picture.

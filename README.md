@@ -1,19 +1,34 @@
 # Drawing by Missing
 
-A drawing language whose only marks are missed golf shots. A program is a round on a tiny planet.
-Every miss stays in orbit and slices a stack of coloured paper, and whatever the cuts enclose drops
-out. `missing` plays a round and draws the result as SVG.
+This is a drawing language whose only marks are missed golf shots. A program is a round of golf on a
+tiny planet. Every miss stays in orbit and slices a stack of coloured paper, and whatever the cuts
+enclose drops out to show the sheet below. The golfer stands in the middle, so each swing has to be
+timed between the balls that she has already hit. The command `missing` plays a round and draws the
+result as an SVG picture.
 
-    stet build -o missing
-    ./missing rounds/rose-window.round -o rose.svg
-    echo 'Take the 5 iron, hook it 120, nice and easy, and swing.' | ./missing > flower.svg
+## A first round
 
-The scorecard goes to standard error, and under the picture. The exit code is 0 if she reaches the
-last putt, and 1 if a ball hits her, in which case you get the frozen picture. It's 2 if the round
-can't be read or has a mistake, and 3 if the picture can't be written.
+Build the command with `stet build -o missing`, and save this as lily.round:
 
-So that it never destroys a round, `-o` replaces an ordinary file only if it's empty, or begins with
-`<svg` or `<?xml`. Otherwise the file is untouched, and the exit code is 2.
+    call it "Lily"
+    papers garden
+    Take the 4 iron. Hook it 120, give it 470.
+    6 times:
+      wait for a gap, and swing
+      club down, give it 40 less
+    That's it.
+
+Then play it:
+
+    ./missing lily.round -o lily.svg
+
+Open lily.svg in a browser to see a flower of six petals, in six layers. The command prints this
+scorecard on standard error, and it's under the picture too:
+
+    6 misses in 6:06.00, and one putt to go.
+    Closest shave: 32.309 mm at 0:01.00, by ball 1, the 4 iron from line 5.
+
+The folder rounds/ has more to play and to read.
 
 | In rounds/ | What it draws |
 |-|-|
@@ -27,19 +42,26 @@ So that it never destroys a round, `-o` replaces an ordinary file only if it's e
 | seven-lights.round | A seven-fold window, with every angle left to the caddie |
 | sweet-william.round | Five scalloped fans, kept by putting out |
 
+## Running it
+
+If you name no round, `missing` reads one from standard input. Without `-o`, it prints the picture.
+
+| Exit code | What happened |
+|-|-|
+| 0 | She reached the last putt, and the picture is finished. |
+| 1 | A ball hit her, and the picture is frozen at that moment. |
+| 2 | The round couldn't be read or has a mistake, or `-o` was refused. There's no picture. |
+| 3 | The picture couldn't be written. |
+
+So that it never destroys a round, `-o` replaces an ordinary file only if it's empty, or begins with
+`<svg` or `<?xml`. It refuses any other, and leaves it untouched.
+
+To show two pictures in one web page, give each its own `<img>`. Pasting both SVGs into the page
+spoils the second one's tracery.
+
 ## The caddie's murmur
 
-    -- Anything after two dashes is an aside.
-    call it "Lily"
-    papers garden
-
-    remember the petals:
-      wait for a gap, and swing
-      club down, give it 40 less
-    That's it.
-
-    Take the 4 iron. Hook it 120, give it 470.
-    Play the petals 6 times.
+A round is written as the phrases that a caddie murmurs to her. [NOTES.md](NOTES.md) has the fine print.
 
 | Say | And she will |
 |-|-|
@@ -55,7 +77,7 @@ So that it never destroys a round, `-o` replaces an ordinary file only if it's e
 | `swing a ring of 12` | play this shot until its pattern repeats 12 times around her, waiting for a gap each time |
 | `wait 12.5 seconds` | stay down that long |
 | `wait for a gap` | stay down for the fewest whole seconds that make this shot safe, so say it last. It only tries waits of under six hours |
-| `putt out` | finish now, without waiting for any figure to close but a ring's. It must be the round's last phrase |
+| `putt out` | finish now, without waiting for any figure to close but a ring's |
 | `12 times:` … `that's it`, or `swing 3 times` | repeat a block, or one phrase |
 | `remember the petal:` … `that's it` | learn a routine, which may play earlier ones |
 | `play the petal` | play it, and keep whatever settings it leaves |
@@ -63,8 +85,9 @@ So that it never destroys a round, `-o` replaces an ordinary file only if it's e
 | `papers frost`, `papers #10182e #f3e6c4` | use a pack (cathedral, garden, sunrise, frost or harvest), or colours from the top sheet down, which repeat to make 11 |
 
 She starts with the driver, aimed at 0, straight, giving it 400, on cathedral papers. A phrase ends
-at a new line, at any of `. , ; : ! ? …`, or at `and` or `then`. Capitals don't matter, and these words
-are only there to soothe: *a, an, the, your, it, at, for, now, just, please, easy, nice, gently,
+at a new line, at any of `. , ; : ! ? …`, or at `and` or `then`. Anything after `--` on a line is an
+aside. Capitals don't matter, apart from the Turkish dotted and dotless i in a routine's name. These
+words are only there to soothe: *a, an, the, your, it, at, for, now, just, please, easy, nice, gently,
 steady, there, degrees*.
 
 Soothing words aren't part of a routine's name, so `the easy petal` and `the nice petal` are both
@@ -108,14 +131,12 @@ hundredth of a degree, with halves clockwise, and a ring's are each measured fro
 
 After twenty minutes, a hook of 91 has cut four scalloped fans. Left to herself, she'd line up the
 last putt for six hours, and by then it's a plain disc. `putt out` stops the clock where it is. It
-takes no time and puts her at no risk, so that scorecard says "1 miss in 20:01.00, and one putt to go."
+takes no time and puts her at no risk, so that picture is finished, and its scorecard says
+"1 miss in 20:01.00, and one putt to go."
 
 Each cut ends where its ball is when the clock stops, or where its figure closed, and what those cuts
 enclose drops out. A ball that's struck just as the clock stops counts as a miss and cuts nothing, so
-`wait` after the last swing. With no swing at all, the paper is blank.
-
-It's a finished picture like any other, with exit code 0. The shots, their times and the closest shave
-are as they would have been, and an earlier hit still freezes the picture.
+`wait` after the last swing.
 
 **She still waits for a ring.** A ring is always symmetric in a finished picture, so if one of 2 or
 more is still open, the clock runs on until it closes, and the other balls fly on too. To stop those
@@ -141,19 +162,20 @@ any other count, such as 7, ask for it by number.
 
 **The paper** is a metre square and 11 sheets deep. Whatever a sheet's cuts part from its edge drops
 out of it, whether one ball enclosed it or several did. A ball also scores the first sheet that it
-doesn't cut, which leaves the fine tracery. Where shapes overlap, the deeper club decides.
+doesn't cut, which leaves the fine tracery. Where shapes overlap, the deeper club decides. A round
+with no swing leaves the paper blank.
 
 **Cuts that pass within 0.5 mm count as meeting,** so a strip that narrow holds nothing. A cut is
 drawn in short straight lines, which are only close to the flight. Even so, flights that touch or
-cross always meet, and paper that's held by a strip wider than 1 mm always stays. The gap is measured
+cross always meet, and paper that's held by a strip wider than 1 mm always stays. The strip is measured
 as if a ring's aims weren't rounded, so a closed flower or ring loses the same shapes at every petal,
 apart from those that other shots help to enclose.
 
-**The golfer** is below every orbit while she crouches. A swing puts her on her feet, in their way.
-If a ball touches her, everything stops, and the scorecard names the line that launched it.
-Otherwise she lines up the last putt until every figure has closed, unless she's told to putt out. The
-closer her closest shave, the longer the curl that's snipped from her visor. Only a frozen picture
-shows the orbiting balls.
+**The golfer** is below every orbit while she crouches, as are the caddie and the flag. Only a swing
+puts her on her feet, where a ball can shave her or hit her. If one touches her, everything stops, and
+the scorecard names the line that launched it. Otherwise she lines up the last putt until every figure
+has closed, unless she's told to putt out. The closer her closest shave, the longer the curl that's
+snipped from her visor. Only a frozen picture shows the orbiting balls.
 
 ## Timing a swing by hand
 
@@ -173,7 +195,7 @@ begins the next belongs to both.
 So in `swing, wait 115.61, swing`, the first ball is struck at 0:01.00 from a tee at 270. It comes
 round to her back, at 246, just as the second swing ends at 1:57.61. A hundredth less is a shave.
 
-## Limits
+## Limits and speed
 
 A round may have **1,000 misses**, and their figures may come to **10,000 petals** in all. A swing
 that would pass either limit is a mistake, even if she'd have been hit in it. A figure counts whole,
@@ -183,15 +205,27 @@ Repeats may go round, and routines be played, **1,000,000 times** between them, 
 `play the petal 6 times` counts 12. The turn or play that would pass that is a mistake. A ring isn't
 a repeat, but each of its shots is a miss.
 
-Exactly the limit is allowed. The mistake names its line, and there's no picture. Only what she gets
-to counts, so an earlier hit still freezes the picture. That means that a round is played up to its
-limit before it's refused. A thousand misses take a few seconds, but a million turns of
-`wait for a gap` take about four seconds for each ball in the air, and a few more if the shot is asked
-for hundreds of petals.
+Exactly the limit is allowed, and the mistake names its line. Only what she gets to counts, so an
+earlier hit still freezes the picture, and a round is played up to its limit before it's refused.
+
+Each example takes a second or less, but a round near the limits can be slow, and prints nothing until
+it ends. Nearly 10,000 crowded petals can take about ten seconds. A thousand misses often take a few
+seconds, but if gaps are scarce they can take a minute or more, as these do:
+
+    give it 480, 500 times:
+      hook it 112 for 9 petals, wait for a gap, swing
+      hook it for 1 petal, wait for a gap, swing
+    that's it
+
+A million turns of `wait for a gap` take about four seconds for each ball in the air, and a few more if
+the shot is asked for hundreds of petals.
 
 ## What's proved, and what's tested
 
-These are proved, with the space between her and each ball taken every hundredth of a second:
+`stet prove` checks the proofs, and `stet test --scripts` runs the tests.
+
+These rules are proved for every round, with the space between her and each ball taken every hundredth
+of a second:
 
 - **Hits.** A swing ends in a hit exactly when a ball touches her during it, including its first
   moment and its last. The clock stops at the first touch, the oldest ball that's touching her then is
@@ -216,50 +250,29 @@ These are proved, with the space between her and each ball taken every hundredth
 - **The last putt.** By then, every ball has flown long enough to close its figure. If she putts out,
   that's only promised for rings of 2 or more.
 - **Putting out** changes no shot, no time that one was struck, no closest shave and no hit, and never
-  makes a round longer. That it really stops the clock early is only tested.
+  makes a round longer.
 - **Cuts.** Each ball has one cut, which passes through the ball's place at every half second. It ends
-  where the ball was when the clock stopped, or where its figure closed. Nothing is proved about what
-  drops out.
+  where the ball was when the clock stopped, or where its figure closed.
 
 The compiler also checks that playing and drawing use no clock, file or random number.
 
-The proofs take on trust the sums that say where a ball is, and how far it is from her. They don't
-rule out a crash: some ranges and overflows are only checked as the program runs. The rest is only
-tested:
+The proofs take on trust the sums that say where a ball is, how that's rounded for drawing, and how far
+it is from her. They don't rule out a crash, since some ranges and overflows are only checked as the
+program runs.
 
-- **That she does as she's told:** that each shot has the right aim, club, bend and length, including
-  in rings and between petals, and that she waits when she's told to, for a time or for a gap.
-  Generated rounds are compared with a model. Examples cover reading the words, counting the lines,
-  which rounds are refused, and what the mistakes say.
-- **That `putt out` waits for nothing but rings,** that it must come last, and that it makes no other
-  difference to whether a round is refused.
-- **A routine's name** never turns into steps, on generated names.
-- **A ring's cuts** are the same to 0.1 mm when they're turned, and none retraces another, on
-  generated rings up to the limit on petals, and in the picture of a ring of 359.
-- **That a round within the limits is played,** and the line and message of one that isn't, on
-  generated rounds and on each side of every limit. That includes the limit on turns and plays in a
-  round where she's hit.
-- **Flights** are compared with a step-by-step simulation of the forces, and stay between the tee and
-  their reach. For every count of petals, a ball is back on its tee after that many passes and no
-  sooner. The drawn cuts are within 0.12 mm of the flights.
-- **What drops out, and from how many sheets,** is compared with a flood fill, on generated cuts that
-  overlap and meet, and with a search for loops, on generated rounds that are played to the end,
-  putted out or frozen. Where flights only just touch, that search also follows the flights
-  themselves: what they enclose drops out, and what's held by more than 1 mm stays. The limit of
-  0.5 mm is tested on generated scribbles.
-- **A flower or a ring loses the same shapes between all its petals,** on generated ones of up to 70
-  petals, at each length from where their loops are 1.3 mm apart to where they cross.
-- **The SVG** is read back by a small viewer in the tests. It has every hole and cut, and the colour
-  at a place is that of the first sheet that's left there.
-- **The figures.** A closer shave has a longer curl. In a frozen picture, each ball is drawn where it
-  is, the burst is behind her, and the caddie and the flag are clear of her and the tee. Standing,
-  her head and shirt are within the shape that the balls have to miss, and a ball that hits her is
-  drawn within 4 mm of them. At the last putt, everything that's drawn over the paper is below the
-  orbits, and is the same if she putts out.
-- **The scorecard's** ball numbers, clubs, times and distances, and the routines' lines that it lists.
-- **The caption** fits under the picture, going by the widths of characters in two serif fonts.
-- **`-o`** replaces only an empty file or a picture, on files with generated contents. A round is kept
-  whether it's named, linked, redirected, piped, changed on the way or not played at all.
-- **Each example** is drawn twice by the built program, and gives the same bytes.
+The rest is only tested, on examples and on generated rounds:
+
+- **Reading a round** is tested, along with which rounds are refused and what their mistakes say. So is
+  the rule that a round within the limits is played.
+- **That she does as she's told** is compared with a simple model. That covers each shot's aim, club,
+  bend and length, her waits, and that `putt out` really stops the clock early.
+- **Flights** are compared with a step-by-step simulation of the forces, and the cuts are within
+  0.12 mm of them.
+- **What drops out,** and from how many sheets, is compared with a flood fill and with a search for
+  loops. The symmetry of flowers and rings is tested too.
+- **The picture** is read back by a small viewer, which checks its holes, cuts, colours and figures.
+  Other tests check the scorecard's details, and that the caption fits.
+- **The command** is tested for its exit codes, for which files `-o` replaces, and for drawing the same
+  bytes twice.
 
 How the shadows, outlines and lettering look was only checked by eye.

@@ -24,6 +24,27 @@ test "a finished round reports its closest shave" with scenarios {
   })
 }
 
+const lily = """
+  call it "Lily"
+  papers garden
+  Take the 4 iron. Hook it 120, give it 470.
+  6 times:
+    wait for a gap, and swing
+    club down, give it 40 less
+  That's it.
+  """
+
+test "README.md's first round prints the scorecard that it shows" with scenarios {
+  with_tool(() => {
+    scenarios.write_file("lily.round", lily)
+    expect run_command("lily.round -o lily.svg") == CommandResult {
+      exit_code: 0,
+      stderr: "6 misses in 6:06.00, and one putt to go.\n"
+        + "Closest shave: 32.309 mm at 0:01.00, by ball 1, the 4 iron from line 5.\n",
+    }
+  })
+}
+
 test "a hit names the line that launched the ball" with scenarios {
   with_tool(() => {
     run = run_command("unlucky.round")
