@@ -91,10 +91,11 @@ fn Caddie.follow(edit self, routines: [List<Step>], steps: [Step], nesting: Int)
   for at, step in steps {
     invariant @via == old @via and @round.hit is none
     invariant @heard() == said_after(at_start, routines, steps[..at], via, nesting)
+
+    // Every turn and play so far has been counted towards the limit.
     invariant @turns == old @turns + turns_in(routines, steps[..at], nesting)
 
     proof calls.steps_go_on(at_start, routines, steps, at + 1, via, nesting)
-    prove steps[..at + 1][..at] == steps[..at]
     limits.check_nesting(nesting, step.line)
     @obey(routines, step, nesting)
     if @round.hit is not none { return }
